@@ -1,0 +1,22 @@
+# Notes
+
+## Open questions
+SPEC.md is a short brief. These are the readings that were chosen, and the owner may want others.
+- **What if the scorebook shows a ball that wasn't allowed?** It's refused, with the reasons, and
+  the replay stops there. SPEC.md says that nobody bowls consecutive overs, so a breach can't be
+  recorded and carried on from.
+- **May a young bowler come back early to use up a short spell?** No. Once three overs have gone
+  by without them the spell is over, and its rest is due in full. Some competitions allow it.
+- **Do the age rules cover slow bowlers?** They cover everyone who is given an age. Enter a player
+  whom the competition exempts as an adult.
+
+## Rules that must always hold
+1. Nobody bowls any part of two consecutive overs in an innings.
+2. Nobody bowls while they're off the field, injured or owing time.
+3. Time owed is kept in whole minutes, and is worked off only as the competition allows.
+4. Nobody starts an over beyond their limit for the innings, the day or the spell, or before their
+   rest is over.
+5. Changing ends never resets a young bowler's spell.
+6. The players who are named as eligible are exactly those whose ball would be accepted, and an
+   entry that's refused changes nothing.
+7. If play goes on, a player may bowl at the earliest return that they were given, and no sooner.
