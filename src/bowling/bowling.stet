@@ -1,0 +1,162 @@
+// Follows a cricket match event by event, and says who may bowl the next ball.
+
+pub module
+
+import ./competition
+import ./innings { Innings }
+import ./player { Player }
+
+pub type OverLimit = competition.OverLimit
+
+pub type Competition = competition.Competition
+pub type Limits = competition.Limits
+pub type Delivery = innings.Delivery
+pub type OverId = innings.OverId
+pub type Member = player.Member
+pub type Team = player.Team
+
+pub type Event =
+  | ball(bowler: Text, delivery: Delivery)
+  | injured(player: Text)  // They can't bowl until they're fit, wherever they are.
+  | fit(player: Text)
+  | new_innings(fielding: Text)
+
+// One reason why a player may not bowl the next ball.
+pub type Exclusion =
+  | batting
+  | innings_complete
+  | injured
+  | bowled_last_over
+  | innings_limit(overs: Int)
+  | over_in_progress(bowler: Text)
+
+pub type Refusal =
+  | repeated_name(Text)
+  | unknown_player(Text)
+  | unknown_team(Text)
+  | already_injured(Text)
+  | not_injured(Text)
+  | may_not_bowl(player: Text, reasons: List<Exclusion>)
+
+pub type Match {
+  competition: Competition,
+  teams: [Text; 2],
+  players: List<Player>,
+  innings: Innings,
+  pub readonly fielding: Text,
+}
+
+// Events refer to teams and players by name, so no two teams or players may share one.
+pub fn Match.new(competition: Competition, fielding: Team, batting: Team) -> Match fails Refusal {
+  if fielding.name == batting.name { fail Refusal.repeated_name(batting.name) }
+
+  var players = List<Player>(), names = Set<Text>()
+  for team in [fielding, batting] {
+    for member in team.members {
+      if names.has(member.name) { fail Refusal.repeated_name(member.name) }
+      names.add(member.name)
+      players.push(Player.new(member, team.name))
+    }
+  }
+
+  Match {
+    competition,
+    teams: [fielding.name, batting.name],
+    players,
+    innings: Innings.new(1),
+    fielding: fielding.name,
+  }
+}
+
+// An event that's refused changes nothing.
+pub fn Match.record(edit self, event: Event) fails Refusal {
+  match event {
+    :ball(bowler, delivery) => @bowl(@find(bowler), delivery)
+    :injured(name) => {
+      edit player = @players[@find(name)]
+      if player.is_injured { fail Refusal.already_injured(name) }
+      player.is_injured = true
+    }
+    :fit(name) => {
+      edit player = @players[@find(name)]
+      if not player.is_injured { fail Refusal.not_injured(name) }
+      player.is_injured = false
+    }
+    :new_innings(fielding) => @start_innings(fielding)
+  }
+}
+
+// The over that the next ball belongs to.
+pub fn Match.over(self) -> OverId { @innings.over() }
+
+// Those who may bowl the next ball, in team order.
+pub fn Match.eligible(self) -> List<Text> {
+  @players.filter(player => @exclusions_of(player).is_empty()).map(player => player.name)
+}
+
+// Every reason why this player may not bowl the next ball.
+pub fn Match.exclusions(self, name: Str) -> List<Exclusion> fails Refusal {
+  @exclusions_of(@players[@find(name)])
+}
+
+fn Match.find(self, name: Str) -> Size {
+  @players.find_where(player => player.name == name) else fail Refusal.unknown_player(name)
+}
+
+fn Match.is_innings_complete(self) -> Bool {
+  @competition.overs.innings is some(limit) and @innings.completed.size >= limit
+}
+
+fn Match.exclusions_of(self, player: Player) -> List<Exclusion> {
+  var reasons = @own_exclusions(player)
+  if player.team == @fielding and @over_holder() is some(holder) and holder != player.name {
+    reasons.push(:over_in_progress(holder))
+  }
+
+  reasons
+}
+
+// A bowler has to finish their over. Someone else may take it on only while they can't.
+fn Match.over_holder(self) -> Text? {
+  name = try @innings.current_bowler()
+  bowler = try @players.first_where(player => player.name == name)
+  if @own_exclusions(bowler).is_empty() { name } else { none }
+}
+
+// The reasons that don't depend on whether another bowler has to finish the over.
+fn Match.own_exclusions(self, player: Player) -> List<Exclusion> {
+  var reasons = List<Exclusion>()
+  if player.team != @fielding {
+    reasons.push(:batting)
+  } else if @is_innings_complete() {
+    reasons.push(:innings_complete)
+  } else {
+    if @innings.bowled_in_last_over(player.name) { reasons.push(:bowled_last_over) }
+    if @reached_limit(player.name) is some(limit) { reasons.push(:innings_limit(limit)) }
+  }
+
+  if player.is_injured { reasons.push(:injured) }
+  reasons
+}
+
+// The limit stops a bowler from starting another over, and not from finishing this one.
+fn Match.reached_limit(self, name: Str) -> Int? {
+  limit = try @competition.overs.per_bowler
+  if @innings.bowled_in_this_over(name) or @innings.overs_by(name) < limit { none } else { limit }
+}
+
+fn Match.bowl(edit self, index: Size, delivery: Delivery) {
+  name = @players[index].name
+  reasons = @exclusions_of(@players[index])
+  if not reasons.is_empty() { fail Refusal.may_not_bowl(name, reasons) }
+
+  _ = @innings.bowl(name, delivery)
+}
+
+// The same team may field again, as it does after a follow-on.
+fn Match.start_innings(edit self, fielding: Str) {
+  if not @teams.has(fielding) { fail Refusal.unknown_team(fielding) }
+
+  @innings = Innings.new(@innings.number + 1)
+  @fielding = fielding
+}

@@ -1,0 +1,84 @@
+import ./helpers { bowl_balls, bowl_overs, start }
+
+test "anyone who is fielding may open the bowling" {
+  game = start(Competition {})
+  expect game.eligible() == ["Ann", "Bea", "Cat", "Dee", "Eve"]
+  expect game.exclusions("Zoe") == [:batting]
+}
+
+test "nobody bowls two overs in a row" {
+  var game = start(Competition {})
+  bowl_overs(edit game, "Bea")
+  expect game.record(:ball("Bea", :wide)) fails :may_not_bowl("Bea", [:bowled_last_over])
+
+  bowl_overs(edit game, "Cat")
+  expect game.eligible() == ["Ann", "Bea", "Dee", "Eve"]
+}
+
+test "a bowler who is able to has to finish the over" {
+  var game = start(Competition {})
+  bowl_balls(edit game, "Bea", 1)
+  expect game.eligible() == ["Bea"]
+  expect game.exclusions("Cat") == [:over_in_progress("Bea")]
+}
+
+test "an injured bowler's over is finished by someone who had no part in the last" {
+  var game = start(Competition {})
+  bowl_overs(edit game, "Bea")
+  bowl_balls(edit game, "Cat", 2)
+  game.record(:injured("Cat"))
+  expect game.eligible() == ["Ann", "Dee", "Eve"]
+
+  bowl_balls(edit game, "Dee", 1)
+  game.record(:fit("Cat"))
+  expect game.eligible() == ["Dee"]
+
+  bowl_balls(edit game, "Dee", 3)
+  expect game.eligible() == ["Ann", "Bea", "Eve"]
+}
+
+test "part of an over counts toward a bowler's limit, and their last over may be finished" {
+  var game = start(Competition { overs: Limits { per_bowler: 1 } })
+  bowl_balls(edit game, "Bea", 1)
+  game.record(:injured("Bea"))
+  bowl_balls(edit game, "Cat", 5)
+  game.record(:fit("Bea"))
+  bowl_overs(edit game, "Dee")
+  expect game.exclusions("Bea") == [:innings_limit(1)]
+  expect game.eligible() == ["Ann", "Eve"]
+}
+
+test "nobody bowls once the innings has had its overs" {
+  var game = start(Competition { overs: Limits { innings: 2 } })
+  bowl_overs(edit game, "Bea Cat")
+  expect game.eligible().is_empty()
+  expect game.exclusions("Dee") == [:innings_complete]
+
+  game.record(:new_innings("Owls"))
+  expect game.eligible() == ["Yan", "Zoe"]
+}
+
+test "after a follow-on, whoever bowled last may open, with a new allowance" {
+  var game = start(Competition { overs: Limits { per_bowler: 1 } })
+  bowl_overs(edit game, "Bea")
+  game.record(:new_innings("Hawks"))
+  expect game.over() == OverId { innings: 2, number: 1 }
+  expect game.exclusions("Bea").is_empty()
+}
+
+test "events that make no sense are refused" {
+  var game = start(Competition {})
+  expect game.record(:ball("Max", :fair)) fails :unknown_player("Max")
+  expect game.record(:new_innings("Wrens")) fails :unknown_team("Wrens")
+  expect game.record(:fit("Bea")) fails :not_injured("Bea")
+  game.record(:injured("Bea"))
+  expect game.record(:injured("Bea")) fails :already_injured("Bea")
+}
+
+test "names can't be shared" {
+  hawks = Team { name: "Hawks", members: [Member { name: "Ann" }] }
+  expect Match.new(Competition {}, hawks, hawks) fails :repeated_name("Hawks")
+  expect Match.new(Competition {}, hawks, Team { ..hawks, name: "Owls" }) fails :repeated_name(
+    "Ann"
+  )
+}
