@@ -20,3 +20,15 @@ SPEC.md is a short brief. These are the readings that were chosen, and the owner
 6. The players who are named as eligible are exactly those whose ball would be accepted, and an
    entry that's refused changes nothing.
 7. If play goes on, a player may bowl at the earliest return that they were given, and no sooner.
+
+## Other rules
+- Any part of an over, even one wide, counts as a whole over toward every limit.
+- A bowler has to finish their over. Someone else may take it on only while that bowler is
+  excluded, and then it's theirs to finish.
+- Going off and being injured are separate. An injured player who stays on the field owes nothing.
+- An absence costs the playing minutes for which the player's team was fielding. Nothing is worked
+  off during an absence, even an excused one, or between stumps and the next day's first event of
+  play, interval or stoppage.
+- A break that counts does so for the minutes in which the player is marked as on.
+- Time owed and absences carry over to later innings and days.
+- An interval begins by itself when an innings ends.

@@ -2,30 +2,47 @@
 
 pub module
 
+import ./attendance { Activity }
 import ./competition
 import ./innings { Innings }
 import ./player { Player }
+
+pub type Minutes = competition.Minutes
 
 pub type OverLimit = competition.OverLimit
 
 pub type Competition = competition.Competition
 pub type Limits = competition.Limits
+pub type TimeOwed = competition.TimeOwed
 pub type Delivery = innings.Delivery
 pub type OverId = innings.OverId
 pub type Member = player.Member
 pub type Team = player.Team
 
+// Minutes since midnight on the day of play. A day's play may run on past the next midnight.
+pub type Time = Int where 0 <= it < 48 * 60
+
+pub type Phase = before_play | playing | interval | stoppage
+
 pub type Event =
   | ball(bowler: Text, delivery: Delivery)
   | injured(player: Text)  // They can't bowl until they're fit, wherever they are.
   | fit(player: Text)
-  | new_innings(fielding: Text)
+  | off(player: Text, is_excused: Bool)
+  | on(player: Text)             // They're back on the field or, if nobody is on it, ready to be.
+  | play                         // Play starts or resumes.
+  | interval                     // A scheduled break, such as tea or drinks.
+  | stoppage                     // An unscheduled one, such as for rain.
+  | stumps                       // The day ends, and the clock starts again on the next.
+  | new_innings(fielding: Text)  // The old one ends, and there's a break until `play`.
 
 // One reason why a player may not bowl the next ball.
 pub type Exclusion =
   | batting
   | innings_complete
   | injured
+  | off_field(owed_if_back: Int)
+  | owes_time(minutes: Int)
   | bowled_last_over
   | innings_limit(overs: Int)
   | over_in_progress(bowler: Text)
@@ -36,6 +53,12 @@ pub type Refusal =
   | unknown_team(Text)
   | already_injured(Text)
   | not_injured(Text)
+  | already_off(Text)
+  | already_on(Text)
+  | time_goes_back(from: Time, to: Time)
+  | not_playing
+  | already_playing
+  | no_overs_left
   | may_not_bowl(player: Text, reasons: List<Exclusion>)
 
 pub type Match {
@@ -44,6 +67,9 @@ pub type Match {
   players: List<Player>,
   innings: Innings,
   pub readonly fielding: Text,
+  pub readonly day: Int = 1,
+  pub readonly now: Time = 0,
+  pub readonly phase: Phase = :before_play,
 }
 
 // Events refer to teams and players by name, so no two teams or players may share one.
@@ -68,7 +94,28 @@ pub fn Match.new(competition: Competition, fielding: Team, batting: Team) -> Mat
   }
 }
 
-// An event that's refused changes nothing.
+// Lets time pass with nothing else happening.
+pub fn Match.advance_to(edit self, time: Time) fails Refusal {
+  if time < @now { fail Refusal.time_goes_back(@now, time) }
+
+  minutes = time - @now
+  for edit player in @players {
+    activity = activity_in(@phase, player.team == @fielding)
+    player.attendance.pass_time(minutes, activity, @competition.time_owed)
+  }
+
+  @now = time
+}
+
+table activity_in(phase: Phase, is_fielding: Bool) -> Activity {
+  :playing     | true  => :fielding
+  :playing     | false => :batting
+  :interval    | _     => :interval
+  :stoppage    | _     => :stoppage
+  :before_play | _     => :before_play
+}
+
+// Records an event at the time on the match's clock. One that's refused changes nothing.
 pub fn Match.record(edit self, event: Event) fails Refusal {
   match event {
     :ball(bowler, delivery) => @bowl(@find(bowler), delivery)
@@ -82,6 +129,20 @@ pub fn Match.record(edit self, event: Event) fails Refusal {
       if not player.is_injured { fail Refusal.not_injured(name) }
       player.is_injured = false
     }
+    :off(name, is_excused) => {
+      edit player = @players[@find(name)]
+      if player.attendance.is_away() { fail Refusal.already_off(name) }
+      player.attendance.leave(is_excused)
+    }
+    :on(name) => {
+      edit player = @players[@find(name)]
+      if not player.attendance.is_away() { fail Refusal.already_on(name) }
+      player.attendance.come_back(@competition.time_owed)
+    }
+    :play => @start_play()
+    :interval => @phase = :interval
+    :stoppage => @phase = :stoppage
+    :stumps => @end_day()
     :new_innings(fielding) => @start_innings(fielding)
   }
 }
@@ -89,7 +150,7 @@ pub fn Match.record(edit self, event: Event) fails Refusal {
 // The over that the next ball belongs to.
 pub fn Match.over(self) -> OverId { @innings.over() }
 
-// Those who may bowl the next ball, in team order.
+// Those who may bowl the next ball, in team order. In a break, that's if play resumed now.
 pub fn Match.eligible(self) -> List<Text> {
   @players.filter(player => @exclusions_of(player).is_empty()).map(player => player.name)
 }
@@ -136,6 +197,14 @@ fn Match.own_exclusions(self, player: Player) -> List<Exclusion> {
   }
 
   if player.is_injured { reasons.push(:injured) }
+
+  owed = player.attendance.owed_if_back(@competition.time_owed)
+  if player.attendance.is_away() {
+    reasons.push(:off_field(owed))
+  } else if owed > 0 {
+    reasons.push(:owes_time(owed))
+  }
+
   reasons
 }
 
@@ -146,11 +215,32 @@ fn Match.reached_limit(self, name: Str) -> Int? {
 }
 
 fn Match.bowl(edit self, index: Size, delivery: Delivery) {
+  if @phase is not :playing { fail Refusal.not_playing }
+
   name = @players[index].name
   reasons = @exclusions_of(@players[index])
   if not reasons.is_empty() { fail Refusal.may_not_bowl(name, reasons) }
 
   _ = @innings.bowl(name, delivery)
+  if @is_innings_complete() { @leave_field() }
+}
+
+fn Match.start_play(edit self) {
+  if @phase is :playing { fail Refusal.already_playing }
+  if @is_innings_complete() { fail Refusal.no_overs_left }
+
+  @phase = :playing
+}
+
+// Playing time stops when an innings ends. A break that has already begun carries on.
+fn Match.leave_field(edit self) {
+  if @phase is :playing { @phase = :interval }
+}
+
+fn Match.end_day(edit self) {
+  @day += 1
+  @now = 0
+  @phase = :before_play
 }
 
 // The same team may field again, as it does after a follow-on.
@@ -159,4 +249,5 @@ fn Match.start_innings(edit self, fielding: Str) {
 
   @innings = Innings.new(@innings.number + 1)
   @fielding = fielding
+  @leave_field()
 }

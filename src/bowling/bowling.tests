@@ -53,6 +53,8 @@ test "nobody bowls once the innings has had its overs" {
   bowl_overs(edit game, "Bea Cat")
   expect game.eligible().is_empty()
   expect game.exclusions("Dee") == [:innings_complete]
+  expect game.phase is :interval
+  expect game.record(:play) fails :no_overs_left
 
   game.record(:new_innings("Owls"))
   expect game.eligible() == ["Yan", "Zoe"]
@@ -73,6 +75,13 @@ test "events that make no sense are refused" {
   expect game.record(:fit("Bea")) fails :not_injured("Bea")
   game.record(:injured("Bea"))
   expect game.record(:injured("Bea")) fails :already_injured("Bea")
+  expect game.record(:on("Bea")) fails :already_on("Bea")
+  game.record(:off("Bea", true))
+  expect game.record(:off("Bea", false)) fails :already_off("Bea")
+  expect game.advance_to(599) fails :time_goes_back(600, 599)
+  expect game.record(:play) fails :already_playing
+  game.record(each(:interval, :stoppage, :stumps))
+  expect game.record(:ball("Cat", :fair)) fails :not_playing
 }
 
 test "names can't be shared" {

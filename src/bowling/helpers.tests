@@ -1,11 +1,23 @@
 import ./bowling { Competition, Match, Member, Team }
 
-// The Hawks field first. Only Ann, who is 13, isn't an adult.
+// Play starts at 10:00, with the Hawks in the field. Only Ann, who is 13, isn't an adult.
 pub fn start(competition: Competition) -> Match {
   adults = ["Bea", "Cat", "Dee", "Eve"].map(name => Member { name })
   hawks = Team { name: "Hawks", members: [Member { name: "Ann", age: 13 }] + adults }
   owls = Team { name: "Owls", members: [Member { name: "Yan" }, Member { name: "Zoe" }] }
-  Match.new(competition, hawks, owls)
+  var game = Match.new(competition, hawks, owls)
+  game.advance_to(600)
+  game.record(:play)
+  game
+}
+
+pub fn wait(edit game: Match, minutes: Int) { game.advance_to(game.now + minutes) }
+
+// The player goes off, unexcused, and comes back after that many minutes.
+pub fn miss(edit game: Match, name: Str, minutes: Int) {
+  game.record(:off(name, false))
+  wait(edit game, minutes)
+  game.record(:on(name))
 }
 
 pub fn bowl_balls(edit game: Match, name: Str, count: Int) {
