@@ -32,3 +32,11 @@ SPEC.md is a short brief. These are the readings that were chosen, and the owner
 - A break that counts does so for the minutes in which the player is marked as on.
 - Time owed and absences carry over to later innings and days.
 - An interval begins by itself when an innings ends.
+- A spell goes on until the bowler has missed three complete overs in a row, since a change of ends
+  takes two. So no rest is shorter than three overs, whatever the competition's figure.
+- A spell and its rest carry on into the next innings, and overs by either team count as rest. An
+  over that's left unfinished doesn't.
+- Intervals and stoppages with no play between them are one break. The night always ends a spell
+  and its rest.
+- An over that's split by a long break counts in the spell on each side of it, and one that's split
+  by stumps counts on both days.

@@ -6,6 +6,7 @@ import ./attendance { Activity }
 import ./competition
 import ./innings { Innings }
 import ./player { Player }
+import ./workload
 
 pub type Minutes = competition.Minutes
 
@@ -14,10 +15,14 @@ pub type OverLimit = competition.OverLimit
 pub type Competition = competition.Competition
 pub type Limits = competition.Limits
 pub type TimeOwed = competition.TimeOwed
+pub type AgeRule = competition.AgeRule
+pub type BreakLength = competition.BreakLength
 pub type Delivery = innings.Delivery
 pub type OverId = innings.OverId
 pub type Member = player.Member
 pub type Team = player.Team
+pub type Spell = workload.Spell
+pub type Rest = workload.Rest
 
 // Minutes since midnight on the day of play. A day's play may run on past the next midnight.
 pub type Time = Int where 0 <= it < 48 * 60
@@ -45,10 +50,13 @@ pub type Exclusion =
   | owes_time(minutes: Int)
   | bowled_last_over
   | innings_limit(overs: Int)
+  | daily_limit(overs: Int)
+  | resting(Rest)
   | over_in_progress(bowler: Text)
 
 pub type Refusal =
   | repeated_name(Text)
+  | repeated_age(Int)
   | unknown_player(Text)
   | unknown_team(Text)
   | already_injured(Text)
@@ -70,18 +78,20 @@ pub type Match {
   pub readonly day: Int = 1,
   pub readonly now: Time = 0,
   pub readonly phase: Phase = :before_play,
+  last_played: Time = 0,  // When the present break began. During play, it's now.
 }
 
 // Events refer to teams and players by name, so no two teams or players may share one.
 pub fn Match.new(competition: Competition, fielding: Team, batting: Team) -> Match fails Refusal {
   if fielding.name == batting.name { fail Refusal.repeated_name(batting.name) }
+  if competition.repeated_age() is some(age) { fail Refusal.repeated_age(age) }
 
   var players = List<Player>(), names = Set<Text>()
   for team in [fielding, batting] {
     for member in team.members {
       if names.has(member.name) { fail Refusal.repeated_name(member.name) }
       names.add(member.name)
-      players.push(Player.new(member, team.name))
+      players.push(Player.new(member, team.name, competition))
     }
   }
 
@@ -99,9 +109,12 @@ pub fn Match.advance_to(edit self, time: Time) fails Refusal {
   if time < @now { fail Refusal.time_goes_back(@now, time) }
 
   minutes = time - @now
+  if @phase is :playing { @last_played = time }
+  is_long_break = @competition.long_break is some(length) and time - @last_played >= length
   for edit player in @players {
     activity = activity_in(@phase, player.team == @fielding)
     player.attendance.pass_time(minutes, activity, @competition.time_owed)
+    if is_long_break { player.workload.refresh() }
   }
 
   @now = time
@@ -160,6 +173,11 @@ pub fn Match.exclusions(self, name: Str) -> List<Exclusion> fails Refusal {
   @exclusions_of(@players[@find(name)])
 }
 
+// This player's spells in the match so far, in order.
+pub fn Match.spells(self, name: Str) -> List<Spell> fails Refusal {
+  @players[@find(name)].workload.spells()
+}
+
 fn Match.find(self, name: Str) -> Size {
   @players.find_where(player => player.name == name) else fail Refusal.unknown_player(name)
 }
@@ -196,6 +214,11 @@ fn Match.own_exclusions(self, player: Player) -> List<Exclusion> {
     if @reached_limit(player.name) is some(limit) { reasons.push(:innings_limit(limit)) }
   }
 
+  if player.workload.reached_daily_limit(@over()) is some(limit) {
+    reasons.push(:daily_limit(limit))
+  }
+
+  if player.workload.rest_due(@over()) is some(rest) { reasons.push(:resting(rest)) }
   if player.is_injured { reasons.push(:injured) }
 
   owed = player.attendance.owed_if_back(@competition.time_owed)
@@ -221,7 +244,12 @@ fn Match.bowl(edit self, index: Size, delivery: Delivery) {
   reasons = @exclusions_of(@players[index])
   if not reasons.is_empty() { fail Refusal.may_not_bowl(name, reasons) }
 
-  _ = @innings.bowl(name, delivery)
+  over = @over()
+  @players[index].workload.bowl(over)
+  if @innings.bowl(name, delivery) {
+    for edit player in @players { player.workload.complete_over(over) }
+  }
+
   if @is_innings_complete() { @leave_field() }
 }
 
@@ -230,6 +258,7 @@ fn Match.start_play(edit self) {
   if @is_innings_complete() { fail Refusal.no_overs_left }
 
   @phase = :playing
+  @last_played = @now
 }
 
 // Playing time stops when an innings ends. A break that has already begun carries on.
@@ -238,8 +267,10 @@ fn Match.leave_field(edit self) {
 }
 
 fn Match.end_day(edit self) {
+  for edit player in @players { player.workload.end_day() }
   @day += 1
   @now = 0
+  @last_played = 0
   @phase = :before_play
 }
 

@@ -15,4 +15,31 @@ pub data TimeOwed {
   intervals_count: Bool = false,
 }
 
-pub data Competition { overs: Limits = Limits {}, time_owed: TimeOwed = TimeOwed {} }
+// The limits for bowlers up to and including `max_age`, unless a rule for younger ones covers them.
+pub data AgeRule {
+  max_age: Size,
+  spell: OverLimit,
+  day: OverLimit,
+  // The overs to miss for each over of a spell. Two is one from the bowler's own end.
+  rest: u8 = 2,
+}
+
+pub type BreakLength = Int where it >= 1
+
+pub data Competition {
+  overs: Limits = Limits {},
+  time_owed: TimeOwed = TimeOwed {},
+  age_rules: List<AgeRule> = [],    // They may be in any order.
+  long_break: BreakLength? = none,  // A break of this many minutes ends every spell and its rest.
+}
+
+pub fn Competition.rule_for(self, age: Size?) -> AgeRule? {
+  years = try age
+  @age_rules.filter(rule => years <= rule.max_age).min_by(rule => rule.max_age)
+}
+
+// Returns an age for which there are two rules, since there's no telling which was meant.
+pub fn Competition.repeated_age(self) -> Size? {
+  repeated = @age_rules.first_where(rule => @age_rules.count(r => r.max_age == rule.max_age) > 1)
+  repeated?.max_age
+}

@@ -1,0 +1,83 @@
+// One bowler's spells, their overs today, and the rest that their age calls for.
+
+import ./competition { AgeRule }
+import ./innings { OverId }
+
+// A bowler who stays at one end misses one over between theirs, and one who changes ends misses
+// two. So a spell is broken only by missing a third.
+const overs_to_break_spell = 3
+
+pub data Spell { overs: List<OverId> }
+
+// A rest that's due after a spell of `spell_overs`. It ends when `overs_left` more are complete.
+pub data Rest { spell_overs: Int, overs_left: Int }
+
+pub type Workload {
+  pub readonly rule: AgeRule?,
+  finished: List<Spell> = [],
+  pub readonly spell: List<OverId> = [],  // The latest spell, until its rest is over.
+  pub readonly missed: Int = 0,           // The complete overs since then, in any innings.
+  pub readonly today: List<OverId> = [],
+}
+  claim @missed >= 0
+  claim if @rule is some(limits) { @spell.size <= limits.spell and @today.size <= limits.day }
+
+pub fn Workload.new(rule: AgeRule?) -> Workload { Workload { rule } }
+
+pub fn Workload.spells(self) -> List<Spell> {
+  if @spell.is_empty() { @finished } else { @finished + [Spell { overs: @spell }] }
+}
+
+// Returns the daily limit, if a ball of this over would go past it.
+pub fn Workload.reached_daily_limit(self, over: OverId) -> Int? {
+  rule = try @rule
+  if @today.last() == over or @today.size < rule.day { none } else { rule.day }
+}
+
+// Returns the rest that keeps the bowler from a ball of this over.
+pub fn Workload.rest_due(self, over: OverId) -> Rest? {
+  if @spell.last() == over or not @must_rest_after(@missed) { return none }
+
+  Rest { spell_overs: @spell.size, overs_left: @rest_length() - @missed }
+}
+
+// Whether the bowler would be resting once they had missed this many overs.
+fn Workload.must_rest_after(self, missed: Int) -> Bool {
+  rule = @rule else return false
+  if @spell.is_empty() or missed >= @rest_length() { return false }
+
+  @spell.size >= rule.spell or missed >= overs_to_break_spell
+}
+
+// Without the minimum, the two overs that it takes to change ends would pay for a short spell.
+fn Workload.rest_length(self) -> Int {
+  earned = if @rule is some(rule) { @spell.size * rule.rest } else { 0 }
+  max(earned, overs_to_break_spell)
+}
+
+pub fn Workload.bowl(edit self, over: OverId) {
+  proved require @reached_daily_limit(over) is none and @rest_due(over) is none
+
+  if @spell.last() != over { @spell.push(over) }
+  if @today.last() != over { @today.push(over) }
+  @missed = 0
+}
+
+// Takes note that an over is complete, whoever bowled it.
+pub fn Workload.complete_over(edit self, over: OverId) {
+  if @spell.is_empty() or @spell.last() == over { return }
+
+  @missed += 1
+  if @missed >= @rest_length() { @refresh() }
+}
+
+// Ends the spell, with no more rest due.
+pub fn Workload.refresh(edit self) {
+  if not @spell.is_empty() { @finished.push(Spell { overs: replace(edit @spell, []) }) }
+  @missed = 0
+}
+
+pub fn Workload.end_day(edit self) {
+  @refresh()
+  @today.clear()
+}
