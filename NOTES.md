@@ -19,7 +19,8 @@ SPEC.md is a short brief. These are the readings that were chosen, and the owner
 5. Changing ends never resets a young bowler's spell.
 6. The players who are named as eligible are exactly those whose ball would be accepted, and an
    entry that's refused changes nothing.
-7. If play goes on, a player may bowl at the earliest return that they were given, and no sooner.
+7. If play goes on with no new break, injury or absence, a player may bowl at the earliest return
+   that they were given, and no sooner.
 
 ## Other rules
 - Any part of an over, even one wide, counts as a whole over toward every limit.
@@ -40,3 +41,5 @@ SPEC.md is a short brief. These are the readings that were chosen, and the owner
   and its rest.
 - An over that's split by a long break counts in the spell on each side of it, and one that's split
   by stumps counts on both days.
+- An earliest return gives an over and a time separately, since nobody knows how long an over will
+  take. A return in a later innings or day gives neither, and what's owed or due still applies then.

@@ -2,6 +2,8 @@
 
 pub module
 
+part forecast
+
 import ./attendance { Activity }
 import ./competition
 import ./innings { Innings }
@@ -182,9 +184,11 @@ fn Match.find(self, name: Str) -> Size {
   @players.find_where(player => player.name == name) else fail Refusal.unknown_player(name)
 }
 
-fn Match.is_innings_complete(self) -> Bool {
-  @competition.overs.innings is some(limit) and @innings.completed.size >= limit
+fn Match.has_over(self, number: Int) -> Bool {
+  @competition.overs.innings is not some(limit) or number <= limit
 }
+
+fn Match.is_innings_complete(self) -> Bool { not @has_over(@over().number) }
 
 fn Match.exclusions_of(self, player: Player) -> List<Exclusion> {
   var reasons = @own_exclusions(player)
@@ -196,10 +200,13 @@ fn Match.exclusions_of(self, player: Player) -> List<Exclusion> {
 }
 
 // A bowler has to finish their over. Someone else may take it on only while they can't.
-fn Match.over_holder(self) -> Text? {
+// `after_minutes` looks that far ahead, to when they may have worked off what they owe.
+fn Match.over_holder(self, after_minutes: Int = 0) -> Text? {
   name = try @innings.current_bowler()
   bowler = try @players.first_where(player => player.name == name)
-  if @own_exclusions(bowler).is_empty() { name } else { none }
+  is_able =
+    @own_exclusions(bowler).all(reason => reason is :owes_time(owed) and owed <= after_minutes)
+  if is_able { name } else { none }
 }
 
 // The reasons that don't depend on whether another bowler has to finish the over.
@@ -211,7 +218,7 @@ fn Match.own_exclusions(self, player: Player) -> List<Exclusion> {
     reasons.push(:innings_complete)
   } else {
     if @innings.bowled_in_last_over(player.name) { reasons.push(:bowled_last_over) }
-    if @reached_limit(player.name) is some(limit) { reasons.push(:innings_limit(limit)) }
+    if @reached_limit(player.name, @over()) is some(limit) { reasons.push(:innings_limit(limit)) }
   }
 
   if player.workload.reached_daily_limit(@over()) is some(limit) {
@@ -232,9 +239,10 @@ fn Match.own_exclusions(self, player: Player) -> List<Exclusion> {
 }
 
 // The limit stops a bowler from starting another over, and not from finishing this one.
-fn Match.reached_limit(self, name: Str) -> Int? {
+fn Match.reached_limit(self, name: Str, over: OverId) -> Int? {
   limit = try @competition.overs.per_bowler
-  if @innings.bowled_in_this_over(name) or @innings.overs_by(name) < limit { none } else { limit }
+  is_finishing = over == @over() and @innings.bowled_in_this_over(name)
+  if is_finishing or @innings.overs_by(name) < limit { none } else { limit }
 }
 
 fn Match.bowl(edit self, index: Size, delivery: Delivery) {

@@ -41,6 +41,32 @@ pub fn Workload.rest_due(self, over: OverId) -> Rest? {
   Rest { spell_overs: @spell.size, overs_left: @rest_length() - @missed }
 }
 
+// The first over, from number `from` on, in which the bowler won't be resting if they don't bowl
+// before it. `over` is the current one.
+pub fn Workload.first_rested_over(self, over: OverId, from: Int) -> Int {
+  missed = @missed_before(over, from)
+  if missed >= 0 and @must_rest_after(missed) { from + @rest_length() - missed } else { from }
+}
+
+// The same for the first over in which they will be resting, if there is one.
+pub fn Workload.first_resting_over(self, over: OverId, from: Int) -> Int? {
+  missed = @missed_before(over, from)
+  if @must_rest_after(missed) { return from }
+
+  until_broken = overs_to_break_spell - missed
+  if until_broken > 0 and @must_rest_after(overs_to_break_spell) {
+    from + until_broken
+  } else {
+    none
+  }
+}
+
+// This is -1 for the current over, if the bowler has had a part in it.
+fn Workload.missed_before(self, over: OverId, number: Int) -> Int {
+  ahead = number - over.number
+  if @spell.last() == over { ahead - 1 } else { @missed + ahead }
+}
+
 // Whether the bowler would be resting once they had missed this many overs.
 fn Workload.must_rest_after(self, missed: Int) -> Bool {
   rule = @rule else return false

@@ -1,0 +1,65 @@
+// Works out the earliest return of a player who may not bowl now.
+
+part of bowling
+
+// A run of overs in this innings, including both ends.
+pub data OverRange { first: Int, last: Int }
+
+// All that has to happen before a player may bowl. It supposes that play goes on from now, with no
+// new break, injury or absence, and that a player who is off or injured is ready at once. Nothing
+// is set for a player who may bowl now.
+pub data Return {
+  when_back: Bool = false,
+  when_fit: Bool = false,
+  next_innings: Bool = false,  // The next in which their team fields.
+  next_day: Bool = false,
+  owed: Int = 0,
+  // The rest are given only for a return in this innings, today.
+  over: Int? = none,
+  time: Int? = none,  // Minutes since midnight.
+  // A young bowler who comes back too late to carry on their spell has to rest for these overs.
+  except: OverRange? = none,
+}
+
+pub fn Match.earliest_return(self, name: Str) -> Return fails Refusal {
+  player = @players[@find(name)]
+  owed = player.attendance.owed_if_back(@competition.time_owed)
+  this_over = @over()
+  number = player.workload.first_rested_over(this_over, @first_open_over(name, owed))
+  over = OverId { ..this_over, number }
+
+  var earliest = Return {
+    when_back: player.attendance.is_away(),
+    when_fit: player.is_injured,
+    next_innings: player.team != @fielding
+      or not @has_over(number)
+      or @reached_limit(name, over) is not none,
+    next_day: player.workload.reached_daily_limit(over) is not none,
+    owed,
+  }
+
+  if earliest.next_innings or earliest.next_day { return earliest }
+
+  if over != this_over { earliest.over = number }
+  if owed > 0 { earliest.time = @now + owed }
+  if owed > 0 or earliest.when_back or earliest.when_fit {
+    earliest.except = @rest_if_late(player, number)
+  }
+
+  earliest
+}
+
+// The first over that isn't another bowler's to finish, and doesn't follow one of this player's.
+fn Match.first_open_over(self, name: Str, owed: Int) -> Int {
+  number = @over().number
+  if @over_holder(after_minutes: owed) is some(holder) and holder != name {
+    return if @innings.bowled_in_this_over(name) { number + 2 } else { number + 1 }
+  }
+
+  if @innings.bowled_in_last_over(name) { number + 1 } else { number }
+}
+
+fn Match.rest_if_late(self, player: Player, earliest: Int) -> OverRange? {
+  first = try player.workload.first_resting_over(@over(), earliest + 1)
+  OverRange { first, last: player.workload.first_rested_over(@over(), first) - 1 }
+}

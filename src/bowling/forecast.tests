@@ -1,0 +1,68 @@
+import ./bowling { AgeRule, Competition, Limits, Match, OverRange, Return }
+import ./helpers { bowl_balls, bowl_overs, miss, start, wait }
+
+fn start_with(spell: Int, day: Int = 10, overs: Limits = Limits {}) -> Match {
+  start(Competition { overs, age_rules: [AgeRule { max_age: 13, spell, day }] })
+}
+
+test "a bowler is back two overs after one that they had a part in" {
+  var game = start_with(spell: 5)
+  bowl_overs(edit game, "Bea")
+  expect game.earliest_return("Bea") == Return { over: 3 }
+  expect game.earliest_return("Cat") == Return {}
+
+  bowl_balls(edit game, "Cat", 1)
+  game.record(:injured("Cat"))
+  bowl_balls(edit game, "Dee", 1)
+  expect game.earliest_return("Cat") == Return { when_fit: true, over: 4 }
+  expect game.earliest_return("Eve") == Return { over: 3 }
+}
+
+test "time owed gives a time of day" {
+  var game = start_with(spell: 5)
+  game.record(:off("Bea", false))
+  wait(edit game, 10)
+  expect game.earliest_return("Bea") == Return { when_back: true, owed: 10, time: 620 }
+  game.record(:on("Bea"))
+  wait(edit game, 4)
+  expect game.earliest_return("Bea") == Return { owed: 6, time: 620 }
+}
+
+test "a rest gives an over, or the next innings if this one is too short" {
+  innings = each(7, 8)
+  var game = start_with(spell: 2, overs: Limits { innings })
+  bowl_overs(edit game, "Ann Bea Ann")
+  expected = if innings == 8 { Return { over: 8 } } else { Return { next_innings: true } }
+  expect game.earliest_return("Ann") == expected
+}
+
+test "a spell that will be broken when this over ends has to be rested" {
+  var game = start_with(spell: 5)
+  bowl_overs(edit game, "Ann Bea Ann Bea Cat")
+  bowl_balls(edit game, "Bea", 1)
+  expect game.earliest_return("Ann") == Return { over: 8 }
+}
+
+test "a young bowler who owes time is told when it would be too late to carry on" {
+  var game = start_with(spell: 5)
+  bowl_overs(edit game, "Ann Bea Ann Bea Ann")
+  miss(edit game, "Ann", 10)
+  expect game.earliest_return("Ann")
+    == Return { owed: 10, over: 7, time: 620, except: OverRange { first: 9, last: 11 } }
+}
+
+test "limits put a return off to the next innings or day" {
+  var game = start_with(spell: 5, day: 1, overs: Limits { per_bowler: 2 })
+  bowl_overs(edit game, "Bea Ann Bea")
+  expect game.earliest_return("Ann") == Return { next_day: true }
+  expect game.earliest_return("Bea") == Return { next_innings: true }
+  expect game.earliest_return("Zoe") == Return { next_innings: true }
+}
+
+test "nobody is promised an over whose bowler will be free to finish it first" {
+  var game = start_with(spell: 5)
+  bowl_balls(edit game, "Bea", 1)
+  miss(edit game, "Cat", 10)
+  miss(edit game, "Bea", 2)
+  expect game.earliest_return("Cat") == Return { owed: 8, over: 2, time: 620 }
+}
