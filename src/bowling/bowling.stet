@@ -41,6 +41,7 @@ pub type Event =
   | interval                     // A scheduled break, such as tea or drinks.
   | stoppage                     // An unscheduled one, such as for rain.
   | stumps                       // The day ends, and the clock starts again on the next.
+  | new_limits(Limits)           // For this innings only, as when rain has shortened it.
   | new_innings(fielding: Text)  // The old one ends, and there's a break until `play`.
 
 // One reason why a player may not bowl the next ball.
@@ -69,6 +70,7 @@ pub type Refusal =
   | not_playing
   | already_playing
   | no_overs_left
+  | overs_already_begun(Int)
   | may_not_bowl(player: Text, reasons: List<Exclusion>)
 
 pub type Match {
@@ -76,6 +78,7 @@ pub type Match {
   teams: [Text; 2],
   players: List<Player>,
   innings: Innings,
+  limits: Limits,  // The competition's, unless they were revised for this innings.
   pub readonly fielding: Text,
   pub readonly day: Int = 1,
   pub readonly now: Time = 0,
@@ -102,6 +105,7 @@ pub fn Match.new(competition: Competition, fielding: Team, batting: Team) -> Mat
     teams: [fielding.name, batting.name],
     players,
     innings: Innings.new(1),
+    limits: competition.overs,
     fielding: fielding.name,
   }
 }
@@ -158,6 +162,7 @@ pub fn Match.record(edit self, event: Event) fails Refusal {
     :interval => @phase = :interval
     :stoppage => @phase = :stoppage
     :stumps => @end_day()
+    :new_limits(limits) => @revise(limits)
     :new_innings(fielding) => @start_innings(fielding)
   }
 }
@@ -185,7 +190,7 @@ fn Match.find(self, name: Str) -> Size {
 }
 
 fn Match.has_over(self, number: Int) -> Bool {
-  @competition.overs.innings is not some(limit) or number <= limit
+  @limits.innings is not some(limit) or number <= limit
 }
 
 fn Match.is_innings_complete(self) -> Bool { not @has_over(@over().number) }
@@ -240,7 +245,7 @@ fn Match.own_exclusions(self, player: Player) -> List<Exclusion> {
 
 // The limit stops a bowler from starting another over, and not from finishing this one.
 fn Match.reached_limit(self, name: Str, over: OverId) -> Int? {
-  limit = try @competition.overs.per_bowler
+  limit = try @limits.per_bowler
   is_finishing = over == @over() and @innings.bowled_in_this_over(name)
   if is_finishing or @innings.overs_by(name) < limit { none } else { limit }
 }
@@ -274,6 +279,15 @@ fn Match.leave_field(edit self) {
   if @phase is :playing { @phase = :interval }
 }
 
+// A bowler may already be past the new limit. That only stops them from starting another over.
+fn Match.revise(edit self, limits: Limits) {
+  begun = @innings.overs_begun()
+  if limits.innings is some(limit) and limit < begun { fail Refusal.overs_already_begun(begun) }
+
+  @limits = limits
+  if @is_innings_complete() { @leave_field() }
+}
+
 fn Match.end_day(edit self) {
   for edit player in @players { player.workload.end_day() }
   @day += 1
@@ -287,6 +301,7 @@ fn Match.start_innings(edit self, fielding: Str) {
   if not @teams.has(fielding) { fail Refusal.unknown_team(fielding) }
 
   @innings = Innings.new(@innings.number + 1)
+  @limits = @competition.overs
   @fielding = fielding
   @leave_field()
 }

@@ -68,6 +68,31 @@ test "after a follow-on, whoever bowled last may open, with a new allowance" {
   expect game.exclusions("Bea").is_empty()
 }
 
+test "a bowler who is past a revised limit may finish the over, and no more" {
+  var game = start(Competition { overs: Limits { innings: 20, per_bowler: 4 } })
+  bowl_overs(edit game, "Bea Cat")
+  bowl_balls(edit game, "Bea", 1)
+  game.record(:new_limits(Limits { innings: 5, per_bowler: 1 }))
+  bowl_balls(edit game, "Bea", 5)
+  expect game.eligible() == ["Ann", "Dee", "Eve"]
+
+  game.record(:new_innings("Owls"))
+  game.record(:play)
+  bowl_overs(edit game, "Yan Zoe Yan")
+}
+
+test "an innings can be cut to the overs that have begun, and no further" {
+  var game = start(Competition {})
+  bowl_overs(edit game, "Bea")
+  game.record(:ball("Cat", :wide))
+  expect game.record(:new_limits(Limits { innings: 1 })) fails :overs_already_begun(2)
+
+  bowl_overs(edit game, "Cat")
+  game.record(:new_limits(Limits { innings: 2 }))
+  expect game.phase is :interval
+  expect game.eligible().is_empty()
+}
+
 test "events that make no sense are refused" {
   var game = start(Competition {})
   expect game.record(:ball("Max", :fair)) fails :unknown_player("Max")

@@ -35,6 +35,10 @@ pub fn Innings.new(number: Int) -> Innings { Innings { number } }
 // The over that the next ball belongs to.
 pub fn Innings.over(self) -> OverId { OverId { innings: @number, number: @completed.size + 1 } }
 
+pub fn Innings.overs_begun(self) -> Int {
+  if @current.bowlers.is_empty() { @completed.size } else { @completed.size + 1 }
+}
+
 pub fn Innings.bowled_in_last_over(self, name: Str) -> Bool {
   @completed.last() is some(over) and over.bowlers.has(name)
 }
