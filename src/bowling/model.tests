@@ -1,0 +1,323 @@
+// Compares a Match with a slow model, on random matches. The model keeps a record of every ball and
+// every minute, and works out each answer from those alone.
+import random
+import ./bowling { AgeRule, Competition, Event, Limits, Match, Member, Phase, Team, TimeOwed }
+
+const hawks: List<Text> = ["Ann", "Bea", "Cat", "Dee"]
+const owls: List<Text> = ["Xia", "Yan", "Zoe"]
+const young: List<Text> = ["Ann", "Bea", "Xia"]
+
+// Each team also has this many adults who are only used to bowl the overs that a forecast waits
+// for.
+const spares = 12
+
+type Few = Int where 1 <= it <= 3
+type Some = Int where 1 <= it <= 12
+
+data Setup {
+  innings: Some?,
+  per_bowler: Few?,
+  spell: Few,
+  day: Some,
+  rest: Few,
+  long_break: Some?,
+  grace: Few?,
+  cap: Some?,
+  counts: (Bool, Bool, Bool),
+}
+
+fn Setup.competition(self) -> Competition {
+  (batting_counts, stoppages_count, intervals_count) = @counts
+  Competition {
+    overs: Limits { innings: @innings, per_bowler: @per_bowler },
+    time_owed: TimeOwed {
+      grace: @grace else 0,
+      cap: @cap,
+      batting_counts,
+      stoppages_count,
+      intervals_count,
+    },
+    age_rules: [AgeRule { max_age: 15, spell: @spell, day: @day, rest: u8(@rest) }],
+    long_break: @long_break,
+  }
+}
+
+fn team(name: Str, players: [Text]) -> Team {
+  members = players.map(each => Member { name: each, age: if young.has(each) { 15 } else { 16 } })
+  Team { name, members: members + List.filled_by(spares, i => Member { name: "{name} {i}" }) }
+}
+
+data Ball { bowler: Text, innings: Int, over: Int, day: Int, long_breaks: Int, ends_over: Bool }
+
+// One minute of the match, or the moment when a player came back.
+type Tick =
+  | minute(phase: Phase, fielding: Text, away: List<Text>)
+  | back(name: Text, is_excused: Bool)
+
+data Model {
+  setup: Setup,
+  limits: Limits,
+  balls: List<Ball> = [],
+  ticks: List<Tick> = [],
+  fair_balls: Int = 0,  // In this innings.
+  innings: Int = 1,
+  day: Int = 1,
+  fielding: Text = "Hawks",
+  phase: Phase = :before_play,
+  break_minutes: Int = 0,
+  long_breaks: Int = 0,  // Nights count too.
+  away: Map<Text, Bool> = Map(),
+  injured: List<Text> = [],
+}
+
+fn team_of(name: Str) -> Text {
+  if hawks.has(name) { "Hawks" } else { "Owls" }
+}
+
+fn Model.over(self) -> Int { @fair_balls / 6 + 1 }
+
+fn Model.is_complete(self) -> Bool { @limits.innings is some(limit) and @fair_balls >= 6 * limit }
+
+fn Model.owed(self, name: Str) -> Int {
+  rules = @setup.competition().time_owed
+  var owed = 0, missed = 0
+  for tick in @ticks {
+    match tick {
+      :minute(phase, fielding, away) => {
+        is_fielding = phase is :playing and fielding == team_of(name)
+        counts = is_fielding
+          or (phase is :playing and rules.batting_counts)
+          or (phase is :stoppage and rules.stoppages_count)
+          or (phase is :interval and rules.intervals_count)
+        if away.has(name) and is_fielding { missed += 1 }
+        if not away.has(name) and counts and owed > 0 { owed -= 1 }
+      }
+      :back(who, is_excused) => if who == name {
+        if not is_excused and missed > rules.grace { owed += missed }
+        if rules.cap is some(cap) and owed > cap { owed = cap }
+        missed = 0
+      }
+    }
+  }
+
+  owed
+}
+
+// The different overs among these balls, apart from the current one.
+fn Model.other_overs(self, balls: [Ball]) -> Int {
+  Set.of(balls.map(ball => (ball.innings, ball.over))).count(over => over != (@innings, @over()))
+}
+
+// The overs that have been completed without this ball's bowler, from it up to the ball at `end`.
+fn Model.overs_missed(self, at: Int, end: Int) -> Int {
+  own = @balls[at]
+  @balls[at..end].count(
+    ball => ball.ends_over and (ball.innings, ball.over) != (own.innings, own.over)
+  )
+}
+
+fn Model.is_resting(self, name: Str) -> Bool {
+  // Walk back through the bowler's balls, as far as a long break or a gap of three overs.
+  var spell = List<Ball>(), later = @balls.size, missed = 0
+  for at, ball in reverse @balls {
+    if ball.long_breaks != @long_breaks { break }
+    if ball.bowler != name { continue }
+    gap = @overs_missed(at, later)
+    if spell.is_empty() { missed = gap } else if gap >= 3 { break }
+    spell.push(ball)
+    later = at
+  }
+
+  overs = @other_overs(spell)
+  if missed < 3 { overs >= @setup.spell } else { missed < overs * @setup.rest }
+}
+
+fn Model.is_able(self, name: Str) -> Bool {
+  own = @balls.filter(ball => ball.bowler == name)
+  this_innings = own.filter(ball => ball.innings == @innings)
+  if team_of(name) != @fielding or @is_complete() { return false }
+  if @away.has(name) or @injured.has(name) or @owed(name) > 0 { return false }
+  if this_innings.any(ball => ball.over == @over() - 1) { return false }
+  if this_innings.any(ball => ball.over == @over()) { return true }
+  if @limits.per_bowler is some(limit) and @other_overs(this_innings) >= limit { return false }
+
+  not young.has(name)
+    or (@other_overs(own.filter(ball => ball.day == @day)) < @setup.day and not @is_resting(name))
+}
+
+fn Model.may_bowl(self, name: Str) -> Bool {
+  is_taken = @balls.last() is some(last)
+    and (last.innings, last.over) == (@innings, @over())
+    and last.bowler != name
+    and @is_able(last.bowler)
+  @is_able(name) and not is_taken
+}
+
+fn Model.pass_minute(edit self) {
+  @ticks.push(:minute(@phase, @fielding, @away.keys()))
+  if @phase is :playing { return }
+  @break_minutes += 1
+  if @break_minutes == @setup.long_break { @long_breaks += 1 }
+}
+
+// Follows an event that the match accepted.
+fn Model.record(edit self, event: Event) {
+  match event {
+    :ball(bowler, delivery) => {
+      over = @over()
+      if delivery is :fair { @fair_balls += 1 }
+      ends_over = @over() != over
+      @balls.push(Ball {
+        bowler,
+        innings: @innings,
+        over,
+        day: @day,
+        long_breaks: @long_breaks,
+        ends_over,
+      })
+    }
+    :injured(name) => @injured.push(name)
+    :fit(name) => @injured.retain(each => each != name)
+    :off(name, is_excused) => @away[name] = is_excused
+    :on(name) => @ticks.push(:back(name, @away.swap_remove(name) else panic("they were away")))
+    :play => {
+      @phase = :playing
+      @break_minutes = 0
+    }
+    :interval => @phase = :interval
+    :stoppage => @phase = :stoppage
+    :stumps => {
+      @phase = :before_play
+      @day += 1
+      @long_breaks += 1
+    }
+    :new_limits(limits) => @limits = limits
+    :new_innings(fielding) => {
+      @innings += 1
+      @fair_balls = 0
+      @fielding = fielding
+      @limits = @setup.competition().overs
+    }
+  }
+
+  if @phase is :playing and (event is :new_innings(_) or @is_complete()) { @phase = :interval }
+}
+
+// Most events are ones that keep the match going, so that it gets far enough to reach its limits.
+fn random_events(edit rng: random.Rng, model: Model) -> List<Event> {
+  everyone = hawks + owls
+  anyone = everyone[rng.below(everyone.size)]
+  able = everyone.filter(name => model.may_bowl(name))
+  bowler = if able.is_empty() { anyone } else { able[rng.below(able.size)] }
+  next_team = if rng.below(2) == 0 { "Hawks" } else { "Owls" }
+  match rng.below(40) {
+    0..=1 => [:off(bowler, rng.below(4) == 0)]
+    2 => [:injured(bowler)]
+    3..=7 => model.away.keys().map(name => Event.on(name))
+    8..=11 => model.injured.map(name => Event.fit(name))
+    12 => [:interval]
+    13 => [:stoppage]
+    14 => [if rng.below(3) == 0 { :stumps } else { :off(anyone, false) }]
+    15 => [:new_innings(next_team)]
+    16 => [
+      :new_limits(Limits { innings: model.over() + rng.below(9), per_bowler: 1 + rng.below(4) }),
+    ]
+    17 => [:ball(anyone, :no_ball)]
+    18..=19 => [:ball(bowler, :wide)]
+    20..=24 => [:play] + List.filled(1 + rng.below(5), Event.ball(bowler, :fair))
+    _ if model.is_complete() => [:new_innings(next_team)]
+    else => [:play] + List.filled(6 - model.fair_balls % 6, Event.ball(bowler, :fair))
+  }
+}
+
+// Plays a random match in both, and calls `check` after each step.
+fn play<E>(setup: Setup, seed: u64, check: fn(Match, Model) fails E) {
+  var rng = random.new(seed)
+  var game = Match.new(setup.competition(), team("Hawks", hawks), team("Owls", owls))
+  var model = Model { setup, limits: setup.competition().overs }
+  for _ in 0..60 {
+    minutes = rng.below(4)
+    game.advance_to(game.now + minutes)
+    for _ in 0..minutes { model.pass_minute() }
+    for event in random_events(edit rng, model) {
+      is_accepted = accepts(edit game, event)
+      if event is :ball(name, _) {
+        expect is_accepted == (model.phase is :playing and model.may_bowl(name))
+      }
+
+      if is_accepted { model.record(event) }
+    }
+
+    check(game, model)
+  }
+}
+
+fn accepts(edit game: Match, event: Event) -> Bool {
+  game.record(event) catch _ { return false }
+  true
+}
+
+test "the eligible players and the time owed are the model's" (setup: Setup, seed: u64) {
+  play(setup, seed, (game, model) => {
+    eligible = game.eligible()
+    for name in hawks + owls {
+      expect eligible.has(name) == model.may_bowl(name)
+      if not model.away.has(name) { expect game.earliest_return(name).owed == model.owed(name) }
+    }
+  })
+}
+
+// Has the current bowler or a spare one finish the over. Returns false if the innings has ended.
+fn finish_over(edit game: Match) -> Bool {
+  over = game.over()
+  bowler = game.eligible().last() else return false
+  while game.over() == over { game.record(:ball(bowler, :fair)) }
+  true
+}
+
+fn check_return(start: Match, model: Model, name: Str) {
+  earliest = start.earliest_return(name)
+  expect (earliest == bowling.Return {}) == start.exclusions(name).is_empty()
+
+  var game = copy start
+  if game.phase is not :playing { _ = accepts(edit game, :play) }
+  if earliest.when_back { game.record(:on(name)) }
+  if earliest.when_fit { game.record(:fit(name)) }
+  if earliest.time is some(time) {
+    game.advance_to(time - 1)
+    expect game.exclusions(name).has(:owes_time(1))
+  }
+
+  game.advance_to(start.now + earliest.owed)
+  first = earliest.over else start.over().number
+  is_waiting = earliest.owed > 0 or earliest.when_back or earliest.when_fit
+  for _ in 0..spares - 1 {
+    number = game.over().number
+    is_excepted = earliest.except is some(range) and range.first <= number <= range.last
+    may_bowl = game.exclusions(name).is_empty()
+    if earliest.next_innings or earliest.next_day or number < first or is_excepted {
+      expect not may_bowl
+    } else if number == first {
+      expect may_bowl
+
+      // Later overs are promised to someone who may be late, unless this over is partly theirs.
+      if not is_waiting or (earliest.over is none and model.has_part_in_over(name)) { return }
+    } else {
+      expect may_bowl or game.exclusions(name).has(:innings_complete)
+    }
+
+    if not finish_over(edit game) { return }
+  }
+}
+
+fn Model.has_part_in_over(self, name: Str) -> Bool {
+  @balls.any(ball => (ball.bowler, ball.innings, ball.over) == (name, @innings, @over()))
+}
+
+test "playing on reaches each earliest return, and none sooner" (setup: Setup, seed: u64) {
+  play(setup, seed, (game, model) => {
+    for name in if model.fielding == "Hawks" { hawks } else { owls } {
+      check_return(game, model, name)
+    }
+  })
+}
