@@ -2,7 +2,7 @@
 
 pub module
 
-part forecast
+part forecast, wording
 
 import ./attendance { Activity }
 import ./competition
