@@ -1,0 +1,151 @@
+// Reads a scorebook, which has the two teams and then a line for each event, and replays it.
+
+import ./bowling/bowling { Competition, Event, Limits, Match, Member, OverLimit, Team, Time }
+
+// `over` stands for as many fair balls as it takes to complete the over.
+type Action = event(Event) | over(bowler: Text)
+data Entry { line: Int, day: Int, time: Time, action: Action }
+
+pub type Scorebook { fielding: Team, batting: Team, entries: List<Entry> }
+
+// The line is none if no one line is at fault.
+pub data Problem { line: Int?, message: Text }
+
+pub Problem is Shown {
+  fn text(self) -> Text {
+    if @line is some(number) { "line {number}: {@message}" } else { @message }
+  }
+}
+
+// Why a line can't be read.
+data Mistake { message: Text }
+
+fn mistake(message: Str) -> Mistake { Mistake { message } }
+
+pub fn Scorebook.parse(text: Str) -> Scorebook {
+  var teams = List<Team>(), entries = List<Entry>(), day = 1
+  for index, line in text.trim_prefix("\u{feff}").lines() {
+    words = line.words().list()
+    if words.is_empty() or words[0].starts_with("#") { continue }
+
+    {
+      if words.any(word => word.chars.any(c => c.is_unsafe_to_print())) {
+        fail mistake("there's a control character in the line")
+      }
+
+      if words[0] == "team" or words[0] == "player" {
+        if not entries.is_empty() {
+          fail mistake("teams and players come before the first event")
+        }
+
+        add_to_teams(edit teams, words)
+      } else {
+        time =
+          parse_time(words[0]) else fail mistake("expected team, player or a time such as 14:05")
+        action = parse_action(words[1..])
+        entries.push(Entry { line: index + 1, day, time, action })
+        if action is :event(:stumps) { day += 1 }
+      }
+    } catch e {
+      fail Problem { line: index + 1, message: e.message }
+    }
+  }
+
+  [fielding, batting] = teams else fail Problem { line: none, message: "a match needs two teams" }
+  Scorebook { fielding, batting, entries }
+}
+
+fn add_to_teams(edit teams: List<Team>, words: [Str]) {
+  if words[0] == "team" {
+    if teams.size == 2 { fail mistake("a match has only two teams") }
+    teams.push(Team { name: parse_name(words[1..]), members: [] })
+    return
+  }
+
+  edit team = teams.last() else fail mistake("a player comes after their team's line")
+  age = parse_age(words.get(1))
+  team.members.push(Member { name: parse_name(words[2..]), age })
+}
+
+// An age is never left out, since a young bowler would then be treated as an adult.
+fn parse_age(word: Str?) -> Size? {
+  if word == "adult" { return none }
+  if word is some(digits)
+      and digits.parse_digits(10) is some(years)
+      and Size.of(years) is some(age) {
+    return age
+  }
+
+  fail mistake("expected an age, or adult, before the name")
+}
+
+fn parse_name(words: [Str]) -> Text {
+  if words.is_empty() { fail mistake("a name is missing") }
+  words.join(" ")
+}
+
+pub fn parse_time(word: Str) -> Time? {
+  (hours, some(minutes)) = word.cut(':') else return none
+  if hours.size > 2 or minutes.size != 2 { return none }
+  hour = try hours.parse_digits(10)
+  minute = try minutes.parse_digits(10)
+  if minute < 60 { Time.of(hour * 60 + minute) } else { none }
+}
+
+fn parse_action(words: [Str]) -> Action {
+  match words {
+    ["over", ..] => :over(parse_name(words[1..]))
+    else => :event(parse_event(words))
+  }
+}
+
+fn parse_event(words: [Str]) -> Event {
+  match words {
+    ["ball", ..] => :ball(parse_name(words[1..]), :fair)
+    ["wide", ..] => :ball(parse_name(words[1..]), :wide)
+    ["no-ball", ..] => :ball(parse_name(words[1..]), :no_ball)
+    ["injured", ..] => :injured(parse_name(words[1..]))
+    ["fit", ..] => :fit(parse_name(words[1..]))
+    ["off", ..] => :off(parse_name(words[1..]), false)
+    ["off-excused", ..] => :off(parse_name(words[1..]), true)
+    ["on", ..] => :on(parse_name(words[1..]))
+    ["innings", ..] => :new_innings(parse_name(words[1..]))
+    ["limits", innings, per_bowler] =>
+      :new_limits(Limits { innings: parse_limit(innings), per_bowler: parse_limit(per_bowler) })
+    ["play"] => :play
+    ["interval"] => :interval
+    ["stoppage"] => :stoppage
+    ["stumps"] => :stumps
+    [] => fail mistake("expected an event after the time")
+    else => fail mistake("\"{words.join(" ")}\" isn't an event")
+  }
+}
+
+fn parse_limit(word: Str) -> OverLimit? {
+  if word == "none" { return none }
+  if word.parse_digits(10) is some(number) and OverLimit.of(number) is some(limit) { return limit }
+  fail mistake("a limit is a number of overs from 1 up, or none")
+}
+
+pub fn Scorebook.replay(self, competition: Competition) -> Match {
+  var game = Match.new(competition, @fielding, @batting) catch e {
+    fail Problem { line: none, message: e.text() }
+  }
+
+  for entry in @entries {
+    follow(edit game, entry) catch e { fail Problem { line: entry.line, message: e.text() } }
+  }
+
+  game
+}
+
+fn follow(edit game: Match, entry: Entry) {
+  game.advance_to(entry.time)
+  match entry.action {
+    :event(event) => game.record(event)
+    :over(bowler) => {
+      over = game.over()
+      while game.over() == over { game.record(:ball(bowler, :fair)) }
+    }
+  }
+}

@@ -1,0 +1,99 @@
+const teams = """
+  team Hawks
+  player 13 Ann Lee
+  player adult Bea
+  player adult Cat
+  team Night Owls
+  player 30 Zoe
+
+  """
+
+fn replay(events: Str) -> Match { Scorebook.parse(teams + events).replay(Competition {}) }
+
+fn problem_in(text: Str) -> Text {
+  _ = Scorebook.parse(text).replay(Competition {}) catch e { return e.text() }
+  "none"
+}
+
+test "each word stands for its event" {
+  cases: List<(Text, Event)> = [
+    ("ball Ann  Lee", :ball("Ann Lee", :fair)),
+    ("wide Bea", :ball("Bea", :wide)),
+    ("no-ball Bea", :ball("Bea", :no_ball)),
+    ("injured Bea", :injured("Bea")),
+    ("fit Bea", :fit("Bea")),
+    ("off Bea", :off("Bea", false)),
+    ("off-excused Bea", :off("Bea", true)),
+    ("on Bea", :on("Bea")),
+    ("innings Night Owls", :new_innings("Night Owls")),
+    ("limits 15 none", :new_limits(Limits { innings: 15 })),
+    ("limits none 3", :new_limits(Limits { per_bowler: 3 })),
+    ("play", :play),
+    ("interval", :interval),
+    ("stoppage", :stoppage),
+    ("stumps", :stumps),
+  ]
+
+  for (line, event) in cases { expect parse_event(line.words().list()) == event }
+}
+
+test "the teams are read with their ages, past comments and Windows line ends" {
+  book = Scorebook.parse("\u{feff}# The final\r\n\r\n" + teams.replace("\n", "\r\n"))
+  expect book.fielding.members[..2] == [Member { name: "Ann Lee", age: 13 }, Member { name: "Bea" }]
+  expect book.batting == Team { name: "Night Owls", members: [Member { name: "Zoe", age: 30 }] }
+}
+
+test "over completes an over that has begun" {
+  game = replay("10:00 play\n10:00 ball Bea\n10:01 wide Bea\n10:01 over Bea\n10:04 over Cat")
+  expect game.over().number == 3
+  expect game.eligible() == ["Ann Lee", "Bea"]
+}
+
+test "times after stumps are the next day's" {
+  game = replay("18:00 play\n24:10 stumps\n9:30 play")
+  expect (game.day, game.now) == (2, 570)
+}
+
+expect parse_time("47:59") == 2879
+
+test "a time is hours and minutes" {
+  expect parse_time(each("48:00", "10:60", "10:5", "1005", ":05", "-1:05", "10:05:30")) is none
+}
+
+test "a problem names its line" {
+  for (text, problem) in [
+    ("team Hawks", "a match needs two teams"),
+    ("team", "line 1: a name is missing"),
+    ("player 13 Ann", "line 1: a player comes after their team's line"),
+    ("team Hawks\nplayer Ann Lee", "line 2: expected an age, or adult, before the name"),
+    ("team Hawks\nplayer", "line 2: expected an age, or adult, before the name"),
+    ("team Hawks\nplayer 13", "line 2: a name is missing"),
+    ("team \u{1b}[2J", "line 1: there's a control character in the line"),
+  ] {
+    expect problem_in(text) == problem
+  }
+
+  for (events, problem) in [
+    ("team Wrens", "line 7: a match has only two teams"),
+    ("player 9 Bea", "the name Bea is used twice"),
+    ("play", "line 7: expected team, player or a time such as 14:05"),
+    ("10:00", "line 7: expected an event after the time"),
+    ("10:00 play on", "line 7: \"play on\" isn't an event"),
+    ("10:00 limits 0 4", "line 7: a limit is a number of overs from 1 up, or none"),
+    ("10:00 play\nplayer 9 Max", "line 8: teams and players come before the first event"),
+    ("10:00 play\n09:59 over Bea", "line 8: time goes back from 10:00 to 09:59"),
+    (
+      "9:00 play\n9:00 over Bea\n9:04 over Bea",
+      "line 9: Bea may not bowl: bowled in the last over",
+    ),
+  ] {
+    expect problem_in(teams + events) == problem
+  }
+}
+
+test "a damaged scorebook never causes a panic" (position: u16, new_byte: u8?) {
+  var bytes = copy (teams + "9:00 play\n9:01 over Bea\n9:05 off Cat\n9:09 limits 2 1\n").bytes
+  index = Int(position) % bytes.size
+  if new_byte is some(byte) { bytes[index] = byte } else { bytes.truncate(index) }
+  _ = problem_in(bytes.utf8_lossy())
+}
