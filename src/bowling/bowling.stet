@@ -170,6 +170,12 @@ pub fn Match.record(edit self, event: Event) fails Refusal {
 // The over that the next ball belongs to.
 pub fn Match.over(self) -> OverId { @innings.over() }
 
+// The fair balls that have been bowled in that over.
+pub fn Match.balls_in_over(self) -> Int { @innings.balls }
+
+// The players of both teams.
+pub fn Match.names(self) -> List<Text> { @players.map(player => player.name) }
+
 // Those who may bowl the next ball, in team order. In a break, that's if play resumed now.
 pub fn Match.eligible(self) -> List<Text> {
   @players.filter(player => @exclusions_of(player).is_empty()).map(player => player.name)

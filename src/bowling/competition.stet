@@ -1,5 +1,7 @@
 // The playing conditions that a competition supplies.
 
+import json { Json }
+
 pub type OverLimit = Int where it >= 1
 pub type Minutes = Int where it >= 0
 
@@ -32,6 +34,8 @@ pub data Competition {
   age_rules: List<AgeRule> = [],    // They may be in any order.
   long_break: BreakLength? = none,  // A break of this many minutes ends every spell and its rest.
 }
+
+pub Competition is Json
 
 pub fn Competition.rule_for(self, age: Size?) -> AgeRule? {
   years = try age

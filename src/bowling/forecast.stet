@@ -49,6 +49,12 @@ pub fn Match.earliest_return(self, name: Str) -> Return fails Refusal {
   earliest
 }
 
+// When the present break will have lasted long enough to end every rest, if it goes on.
+pub fn Match.long_break_time(self) -> Time? {
+  if @phase is :playing { return none }
+  Time.of(try @last_played.checked_add(try @competition.long_break))
+}
+
 // The first over that isn't another bowler's to finish, and doesn't follow one of this player's.
 fn Match.first_open_over(self, name: Str, owed: Int) -> Int {
   number = @over().number

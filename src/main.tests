@@ -1,0 +1,82 @@
+// These tests run the real main on a simulated machine.
+import server/scenarios { CommandResult, run_command }
+
+const rules: [u8] = embed "../demo/juniors.json"
+const demo: [u8] = embed "../demo/match.txt"
+const teams = "team Hawks\nplayer 13 Ann\nplayer adult Bea\nteam Owls\nplayer adult Zoe\n"
+
+fn with_tool(scene: fn()) {
+  scenarios.run(main, autostart: false, () => {
+    scenarios.write_file("rules", rules)
+    scenarios.write_file("demo", demo)
+    scene()
+  })
+}
+
+fn failure(exit_code: u8, message: Str) -> CommandResult {
+  CommandResult { exit_code, stderr: "who-bowls: {message}\n" }
+}
+
+test "the demo" with scenarios {
+  stdout = """
+    Day 1, 10:40, in a stoppage. Hawks have bowled 9.1 overs of innings 1.
+
+    May bowl: Bea, Flo
+    May not bowl:
+      Ann Lee has 7 overs of rest left after a spell of 4.
+        Earliest: over 17.
+      Cat is injured; is off the field.
+        Earliest: once fit, once back on the field.
+      Dee bowled in the last over.
+        Earliest: over 11.
+      Eve owes 9 minutes.
+        Earliest: 10:49.
+    Not until their team fields: Yan, Zoe
+    If this break lasts until 11:20, everyone will have rested.
+
+    """
+
+  with_tool(() => { expect run_command("rules demo") == CommandResult { stdout } })
+}
+
+test "nobody may bowl, and a batter's time owed is shown" with scenarios {
+  events = "10:00 play\n10:00 off Ann\n10:20 on Ann\n10:20 innings Owls\n10:30 play\n10:35 over Zoe"
+  stdout = """
+    Day 1, 10:35, in play. Owls have bowled 1.0 overs of innings 2.
+
+    May bowl: nobody
+    May not bowl:
+      Ann is on the batting team; owes 15 minutes.
+        Earliest: their team's next innings in the field, after working off 15 minutes.
+      Zoe bowled in the last over.
+        Earliest: over 3.
+    Not until their team fields: Bea
+
+    """
+
+  with_tool(() => {
+    expect run_command("rules -", input: teams + events) == CommandResult { stdout }
+  })
+}
+
+test "a fault in the scorebook exits with 1" with scenarios {
+  with_tool(() => {
+    expect run_command("rules -", input: teams + "10:00 play\n10:00 over Bea\n10:04 wide Bea")
+      == failure(1, "line 8: Bea may not bowl: bowled in the last over")
+    scenarios.write_file("latin", [0xe9])
+    expect run_command("rules latin") == failure(1, "the scorebook isn't UTF-8")
+  })
+}
+
+test "a missing file or a bad rule exits with 2" with scenarios {
+  with_tool(() => {
+    expect run_command("x demo") == failure(2, "\"x\": no such file or folder")
+    expect run_command("rules x") == failure(2, "\"x\": no such file or folder")
+    scenarios.write_file("rules", `{"time_owed": {"grace": 1.5}}`)
+    expect run_command("rules demo")
+      == failure(2, "in the rules: \"time_owed.grace\": must be a whole number")
+    scenarios.write_file("rules", `{"age_rule": []}`)
+    expect run_command("rules demo")
+      == failure(2, "in the rules: line 1: age_rule isn't allowed here. Did you mean age_rules?")
+  })
+}

@@ -1,0 +1,45 @@
+// Lays out the answer for a scorer.
+
+import ./bowling/bowling { Match, Phase, clock_text, reasons_text }
+
+pub fn who_may_bowl(game: Match) -> Text {
+  var excluded = "", batters = List<Text>(), is_anyone_resting = false
+  for name in game.names() {
+    reasons = game.exclusions(name) catch _ { panic("the name came from the match") }
+    earliest = game.earliest_return(name) catch _ { panic("the name came from the match") }
+    if reasons.any(reason => reason is :resting(_)) { is_anyone_resting = true }
+    if reasons == [:batting] {
+      batters.push(name)
+    } else if not reasons.is_empty() {
+      excluded.add("  {name} {reasons_text(reasons)}.\n    Earliest: {earliest.text()}.\n")
+    }
+  }
+
+  eligible = game.eligible()
+  var text = "{heading(game)}\n\n"
+  text.add("May bowl: {if eligible.is_empty() { "nobody" } else { eligible.join(", ") }}\n")
+  if not excluded.is_empty() { text.add("May not bowl:\n{excluded}") }
+  if not batters.is_empty() {
+    text.add("Not until their team fields: {batters.join(", ")}\n")
+  }
+
+  if is_anyone_resting and game.long_break_time() is some(time) {
+    text.add("If this break lasts until {clock_text(time)}, everyone will have rested.\n")
+  }
+
+  text
+}
+
+fn heading(game: Match) -> Text {
+  over = game.over()
+  bowled = "{over.number - 1}.{game.balls_in_over()}"
+  "Day {game.day}, {clock_text(game.now)}, {phase_text(game.phase)}. "
+    + "{game.fielding} have bowled {bowled} overs of innings {over.innings}."
+}
+
+table phase_text(phase: Phase) -> Str {
+  :before_play => "before play"
+  :playing     => "in play"
+  :interval    => "in an interval"
+  :stoppage    => "in a stoppage"
+}
