@@ -6,13 +6,22 @@ import json
 import system
 import ./bowling/bowling { Competition }
 import ./report
-import ./scorebook { Scorebook }
+import ./scorebook { Cutoff, Scorebook }
 
 // Says who may bowl the next ball of a cricket match. RULES is the competition's JSON file, and
 // SCOREBOOK is the match so far, or - for standard input.
-data Options { rules: cli.File, scorebook: cli.FileOrDash }
+data Options {
+  rules: cli.File,
+  scorebook: cli.FileOrDash,
+  at: Text?,  // answer as of this time, and not that of the last entry
+  day: Day?,  // the day for --at, if it isn't the last entry's
+} where at is not none or day is none, "--day needs --at"
 
-Options is cli.Cli { rules as "RULES", scorebook as "SCOREBOOK" }
+type Day = Int where it >= 1
+
+Options is cli.Cli {
+  rules as "RULES", scorebook as "SCOREBOOK", at as "--at HH:MM"
+}
 
 table FailureKind | exit_code: u8 {
   bad_scorebook   | 1
@@ -39,10 +48,17 @@ fn read_scorebook(file: cli.FileOrDash) -> Text {
   bytes.into_text() else fail Failure { kind: :bad_scorebook, message: "the scorebook isn't UTF-8" }
 }
 
+fn read_cutoff(options: Options) -> Cutoff? {
+  time = scorebook.parse_time(try options.at)
+    else fail Failure { kind: :bad_setup, message: "--at needs a time such as 14:05" }
+  Cutoff { day: options.day, time }
+}
+
 fn run(options: Options) {
+  cutoff = read_cutoff(options)
   competition = read_competition(options.rules)
   text = read_scorebook(options.scorebook)
-  game = Scorebook.parse(text).replay(competition) catch e {
+  game = Scorebook.parse(text).replay(competition, until: cutoff) catch e {
     fail Failure { kind: :bad_scorebook, message: e.text() }
   }
 

@@ -59,6 +59,17 @@ test "nobody may bowl, and a batter's time owed is shown" with scenarios {
   })
 }
 
+test "--at asks about another time" with scenarios {
+  with_tool(() => {
+    expect run_command("rules demo --at 10:20 --day 1").stdout
+      .contains("May bowl: Bea, Cat, Dee, Eve, Flo\n")
+    expect run_command("rules demo --at 11:20").stdout
+      .contains("May bowl: Ann Lee, Bea, Eve, Flo\n")
+    expect run_command("rules demo --at noon") == failure(2, "--at needs a time such as 14:05")
+    expect run_command("rules demo --day 1").stderr.contains("--day needs --at")
+  })
+}
+
 test "a fault in the scorebook exits with 1" with scenarios {
   with_tool(() => {
     expect run_command("rules -", input: teams + "10:00 play\n10:00 over Bea\n10:04 wide Bea")

@@ -127,12 +127,35 @@ fn parse_limit(word: Str) -> OverLimit? {
   fail mistake("a limit is a number of overs from 1 up, or none")
 }
 
-pub fn Scorebook.replay(self, competition: Competition) -> Match {
+// A time in the match. The day is that of the last entry, unless it's given.
+pub data Cutoff { day: Int?, time: Time }
+
+// Replays every entry, or those up to and including the cutoff. If the cutoff is later than the
+// last entry, whatever was happening then is taken to have gone on.
+pub fn Scorebook.replay(self, competition: Competition, until: Cutoff? = none) -> Match {
+  cutoff = until else return @replay_entries(competition, @entries)
+  day = cutoff.day else @entries.last()?.day else 1
+  count =
+    @entries.find_where(entry => (entry.day, entry.time) > (day, cutoff.time)) else @entries.size
+  var game = @replay_entries(competition, @entries[..count])
+  if game.day < day {
+    fail Problem { line: none, message: "the scorebook doesn't reach day {day}" }
+  }
+
+  // After stumps, the match is already waiting for the next day.
+  if game.day == day {
+    game.advance_to(cutoff.time) catch _ { panic("no entry after the cutoff was replayed") }
+  }
+
+  game
+}
+
+fn Scorebook.replay_entries(self, competition: Competition, entries: [Entry]) -> Match {
   var game = Match.new(competition, @fielding, @batting) catch e {
     fail Problem { line: none, message: e.text() }
   }
 
-  for entry in @entries {
+  for entry in entries {
     follow(edit game, entry) catch e { fail Problem { line: entry.line, message: e.text() } }
   }
 

@@ -54,6 +54,27 @@ test "times after stumps are the next day's" {
   expect (game.day, game.now) == (2, 570)
 }
 
+test "a cutoff stops the replay early, or runs the clock on" {
+  book = Scorebook.parse(teams + "9:00 play\n9:05 over Bea\n18:00 stumps\n9:00 play\n9:05 over Cat")
+  cases: List<(Cutoff, (Int, Int, Int))> = [
+    (Cutoff { day: 1, time: 544 }, (1, 544, 1)),
+    (Cutoff { day: 1, time: 545 }, (1, 545, 2)),
+    (Cutoff { day: 1, time: 1100 }, (2, 0, 2)),
+    (Cutoff { day: none, time: 500 }, (2, 500, 2)),
+    (Cutoff { day: none, time: 600 }, (2, 600, 3)),
+  ]
+
+  for (until, expected) in cases {
+    game = book.replay(Competition {}, until)
+    expect (game.day, Int(game.now), game.over().number) == expected
+  }
+
+  expect book.replay(Competition {}, Cutoff { day: 3, time: 0 }) fails Problem {
+    line: none,
+    message: "the scorebook doesn't reach day 3",
+  }
+}
+
 expect parse_time("47:59") == 2879
 
 test "a time is hours and minutes" {
