@@ -44,5 +44,5 @@ SPEC.md is a short brief. These are the readings that were chosen, and the owner
 - An earliest return gives an over and a time separately, since nobody knows how long an over will
   take. A return in a later innings or day gives neither, and what's owed or due still applies then.
 - Revised limits last for one innings, and every bowler has the same one.
-- With `--at`, later entries have to be readable but aren't checked against the rules. A time after
-  stumps gives the answer for the start of the next day.
+- With `--at`, later entries have to be readable and in order, but aren't checked against the rules.
+  A time after stumps gives the answer for the start of the next day.

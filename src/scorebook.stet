@@ -42,6 +42,12 @@ pub fn Scorebook.parse(text: Str) -> Scorebook {
       } else {
         time =
           parse_time(words[0]) else fail mistake("expected team, player or a time such as 14:05")
+
+        // A replay that stops at a cutoff would take a mistyped late time for the end.
+        if entries.last() is some(last) and last.day == day and time < last.time {
+          fail mistake(bowling.Refusal.time_goes_back(last.time, time).text())
+        }
+
         action = parse_action(words[1..])
         entries.push(Entry { line: index + 1, day, time, action })
         if action is :event(:stumps) { day += 1 }

@@ -75,6 +75,11 @@ test "a cutoff stops the replay early, or runs the clock on" {
   }
 }
 
+expect Scorebook.parse(teams + "19:00 play\n9:05 over Bea") fails Problem {
+  line: 8,
+  message: "time goes back from 19:00 to 09:05",
+}
+
 expect parse_time("47:59") == 2879
 
 test "a time is hours and minutes" {
