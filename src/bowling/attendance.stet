@@ -23,6 +23,11 @@ pub fn Attendance.leave(edit self, is_excused: Bool) {
 }
 
 pub fn Attendance.come_back(edit self, rules: TimeOwed) {
+  spec missed = if old @absence is some(away) and not away.is_excused { away.missed } else { 0 }
+  spec total = old @owed + missed
+
+  claim @owed == if missed <= rules.grace { old @owed } else { min(total, rules.cap else total) }
+
   @owed = @owed_if_back(rules)
   @absence = none
 }

@@ -38,6 +38,14 @@ pub data Competition {
 pub Competition is Json
 
 pub fn Competition.rule_for(self, age: Size?) -> AgeRule? {
+  claim (result is not none)
+    == (age is some(years) and @age_rules.any(rule => years <= rule.max_age))
+  claim if age is some(years) and result is some(chosen) {
+    @age_rules.has(chosen)
+      and years <= chosen.max_age
+      and every rule in @age_rules { rule.max_age < years or chosen.max_age <= rule.max_age }
+  }
+
   years = try age
   @age_rules.filter(rule => years <= rule.max_age).min_by(rule => rule.max_age)
 }

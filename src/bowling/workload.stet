@@ -20,7 +20,25 @@ pub type Workload {
   pub readonly today: List<OverId> = [],
 }
   claim @missed >= 0
+  claim @spell.is_empty() or @missed < overs_of_rest(@rule, @spell.size)
+  // A young bowler is never past their limit for a spell or a day.
   claim if @rule is some(limits) { @spell.size <= limits.spell and @today.size <= limits.day }
+
+spec fn overs_of_rest(rule: AgeRule?, spell_overs: Int) -> Int {
+  if rule is some(limits) { max(3, spell_overs * limits.rest) } else { 3 }
+}
+
+// The latest spell has lost none of its overs.
+pub spec fn keeps_spell(before: Workload, after: Workload) -> Bool {
+  after.spell == before.spell
+    or (after.spell.size == before.spell.size + 1
+      and after.spell[..before.spell.size] == before.spell)
+}
+
+// Missing one more over makes three in a row, and completes the rest that the spell calls for.
+pub spec fn is_one_over_from_rested(workload: Workload) -> Bool {
+  workload.missed + 1 >= overs_of_rest(workload.rule, workload.spell.size)
+}
 
 pub fn Workload.new(rule: AgeRule?) -> Workload { Workload { rule } }
 
@@ -81,8 +99,20 @@ fn Workload.rest_length(self) -> Int {
   max(earned, overs_to_break_spell)
 }
 
+pub fn Workload.allows(self, over: OverId) -> Bool {
+  // Once three overs have broken a young bowler's spell, they can't bowl until its rest is over.
+  claim if @rule is not none and not @spell.is_empty() and @spell.last() != over and @missed >= 3 {
+    not result
+  }
+
+  @reached_daily_limit(over) is none and @rest_due(over) is none
+}
+
 pub fn Workload.bowl(edit self, over: OverId) {
-  proved require @reached_daily_limit(over) is none and @rest_due(over) is none
+  proved require @allows(over)
+
+  claim keeps_spell(old self, self) and @spell.last() == over and @today.last() == over
+  claim @missed == 0 and @rule == old @rule
 
   if @spell.last() != over { @spell.push(over) }
   if @today.last() != over { @today.push(over) }
@@ -91,10 +121,12 @@ pub fn Workload.bowl(edit self, over: OverId) {
 
 // Takes note that an over is complete, whoever bowled it.
 pub fn Workload.complete_over(edit self, over: OverId) {
+  claim @spell == old @spell or (is_one_over_from_rested(old self) and old @spell.last() != over)
+  claim @missed <= old @missed + 1 and @today == old @today and @rule == old @rule
+
   if @spell.is_empty() or @spell.last() == over { return }
 
-  @missed += 1
-  if @missed >= @rest_length() { @refresh() }
+  if @missed + 1 >= @rest_length() { @refresh() } else { @missed += 1 }
 }
 
 // Ends the spell, with no more rest due.
@@ -106,4 +138,24 @@ pub fn Workload.refresh(edit self) {
 pub fn Workload.end_day(edit self) {
   @refresh()
   @today.clear()
+}
+
+// The bowler has an over at one end, misses the two that it takes to change, and bowls at the
+// other. If they're allowed to, both overs are in the same spell.
+pub fn changing_ends_keeps_spell(take start: Workload, overs: [OverId; 4]) -> Bool {
+  require overs[0] != overs[3]
+
+  claim result
+
+  var workload = start
+  if not workload.allows(overs[0]) { return true }
+  workload.bowl(overs[0])
+  length = workload.spell.size
+
+  workload.complete_over(overs[0])
+  workload.complete_over(overs[1])
+  workload.complete_over(overs[2])
+  if not workload.allows(overs[3]) { return true }
+  workload.bowl(overs[3])
+  workload.spell.size == length + 1
 }
