@@ -2,7 +2,7 @@
 
 pub module
 
-part forecast, wording
+part forecast, rules, wording
 
 import ./attendance { Activity }
 import ./competition
@@ -11,9 +11,7 @@ import ./player { Player }
 import ./workload
 
 pub type Minutes = competition.Minutes
-
 pub type OverLimit = competition.OverLimit
-
 pub type Competition = competition.Competition
 pub type Limits = competition.Limits
 pub type TimeOwed = competition.TimeOwed
@@ -85,6 +83,10 @@ pub type Match {
   pub readonly phase: Phase = :before_play,
   last_played: Time = 0,  // When the present break began. During play, it's now.
 }
+  claim every i in 0..@players.size {
+    every j in 0..i { @players[i].name != @players[j].name }
+  }
+  claim every player in @players { is_within_cap(player, @competition.time_owed) }
 
 // Events refer to teams and players by name, so no two teams or players may share one.
 pub fn Match.new(competition: Competition, fielding: Team, batting: Team) -> Match fails Refusal {
@@ -112,6 +114,13 @@ pub fn Match.new(competition: Competition, fielding: Team, batting: Team) -> Mat
 
 // Lets time pass with nothing else happening.
 pub fn Match.advance_to(edit self, time: Time) fails Refusal {
+  claim fails == (time < old @now)
+  claim if fails { identical(self, old self) }
+  claim @players.size == old @players.size
+  claim if succeeds {
+    every i, before in old @players { (old self).is_fair_wait(time, before, @players[i]) }
+  }
+
   if time < @now { fail Refusal.time_goes_back(@now, time) }
 
   minutes = time - @now
@@ -136,6 +145,21 @@ table activity_in(phase: Phase, is_fielding: Bool) -> Activity {
 
 // Records an event at the time on the match's clock. One that's refused changes nothing.
 pub fn Match.record(edit self, event: Event) fails Refusal {
+  claim if fails { identical(self, old self) }
+  claim if event is :ball(name, _) {
+    succeeds == (old @phase is :playing and (old self).eligible().has(name))
+  }
+
+  claim if succeeds and event is :ball(name, _) {
+    every player in old @players { player.name != name or (old self).is_free_to_bowl(player) }
+  }
+
+  claim @players.size == old @players.size
+  claim every i, before in old @players { is_fair_change(event, before, @players[i]) }
+  claim if succeeds {
+    every i, before in old @players { is_counted(event, (old self).over(), before, @players[i]) }
+  }
+
   match event {
     :ball(bowler, delivery) => @bowl(@find(bowler), delivery)
     :injured(name) => {
