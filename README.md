@@ -1,3 +1,112 @@
 # Who May Bowl Next
 
-Replays a cricket match to say which players may bowl. SPEC.md has the brief, and NOTES.md the rules.
+Replays a cricket match's overs, absences and interruptions to say which players may bowl. It
+explains each exclusion and gives each player's earliest return, allowing for limits on overs, time
+owed for leaving the field, and young bowlers' rest. It's a library, in src/bowling, with a small
+command. NOTES.md has the finer rules and the open questions.
+
+## The command
+
+    stet build -o tmp/who-bowls
+    tmp/who-bowls demo/juniors.json demo/match.txt
+
+```text
+Day 1, 10:40, in a stoppage. Hawks have bowled 9.1 overs of innings 1.
+
+May bowl: Bea, Flo
+May not bowl:
+  Ann Lee has 7 overs of rest left after a spell of 4.
+    Earliest: over 17.
+  Cat is injured; is off the field.
+    Earliest: once fit, once back on the field.
+  Dee bowled in the last over.
+    Earliest: over 11.
+  Eve owes 9 minutes.
+    Earliest: 10:49.
+Not until their team fields: Yan, Zoe
+If this break lasts until 11:20, everyone will have rested.
+```
+
+The answer is for the next ball, at the time of the last entry. In a break, it's as if play resumed
+then. `--at 11:20` asks about another time, earlier or later, and `--day 2` with it names the day.
+The scorebook may be `-`, for standard input. The exit code is 1 for a fault in the scorebook, such
+as a ball that wasn't allowed, 2 for a bad option, file or rule, and 3 if the output was lost.
+
+### The competition's rules
+These are JSON, as in demo/juniors.json. A rule that's left out doesn't apply.
+
+| Field | Meaning |
+|-|-|
+| `overs.innings`, `overs.per_bowler` | The most overs in an innings, in all and for one bowler |
+| `time_owed.grace` | An absence of up to this many minutes is free. A longer one is owed in full. 0 if left out |
+| `time_owed.cap` | The most minutes that a player can owe |
+| `time_owed.batting_counts`, `stoppages_count`, `intervals_count` | Whether that time works off what's owed. Fielding always does |
+| `age_rules` | For each `max_age`, the most overs in a `spell` and a `day`. `rest` is the overs to miss for each over of a spell. It's 2 if left out, which is one from the bowler's own end |
+| `long_break` | A break of this many minutes ends every spell and its rest |
+
+### The scorebook
+It's text, as in demo/match.txt. First come two `team NAME` lines, each followed by its
+`player AGE NAME` lines, where AGE is a number or `adult`. The first team fields first. No two
+players may share a name, and a line that starts with `#` is a comment. Every other line is a time,
+such as `14:05`, and then one of these events. Play that runs past midnight goes on with `24:00`.
+
+| Event | Meaning |
+|-|-|
+| `play` | Play starts or resumes |
+| `ball NAME`, `wide NAME`, `no-ball NAME` | One delivery by that bowler |
+| `over NAME` | All the fair balls that are left in the over. They're taken to be bowled at that time, so enter an innings' last ball separately if the minutes matter |
+| `off NAME`, `off-excused NAME`, `on NAME` | A player leaves the field or comes back. An absence that the umpires excuse costs nothing |
+| `injured NAME`, `fit NAME` | A player can't bowl, or can again |
+| `interval`, `stoppage` | A scheduled break, or an unscheduled one such as for rain |
+| `limits INNINGS BOWLER` | Revised limits on this innings' overs. Each is a number or `none` |
+| `innings TEAM` | The innings ends, and TEAM will field in the next, which starts with `play` |
+| `stumps` | The day ends, and the times that follow are the next day's |
+
+## The library
+Add it to your project with `stet add PATH/src/bowling cricket/bowling`, where PATH is this folder.
+It uses no files and no clock. Times are minutes since midnight.
+
+```stet
+import cricket/bowling { AgeRule, Competition, Match, Member, Team }
+
+fn main() {
+  rules = Competition { age_rules: [AgeRule { max_age: 13, spell: 5, day: 10 }] }
+  ann = Member { name: "Ann", age: 13 }
+  hawks = Team { name: "Hawks", members: [ann, Member { name: "Bea" }] }
+  owls = Team { name: "Owls", members: [Member { name: "Zoe" }] }
+
+  var game = Match.new(rules, fielding: hawks, batting: owls)
+  game.advance_to(10 * 60)
+  game.record(:play)
+  for _ in 0..6 { game.record(:ball("Ann", :fair)) }
+
+  Console.print(game.eligible().join(", "))                    // Bea
+  Console.print(bowling.reasons_text(game.exclusions("Ann")))  // bowled in the last over
+  Console.print(game.earliest_return("Ann").text())            // over 3
+  Console.print("{game.spells("Ann").size}")                   // 1
+}
+```
+
+`record` and `advance_to` fail with a `Refusal` that says why. A `Match` is a value, so record on a
+copy to ask "what if".
+
+## What's proved, and what's tested
+These are proved of the library, for every competition and every order of events:
+- Nobody bowls any part of two consecutive overs in an innings.
+- A ball is accepted exactly when play is on and its bowler is named as eligible. An event or a time
+  that's refused changes nothing.
+- No ball is accepted from a player who is batting, off the field, injured or owing time, or if it
+  would start an over beyond the innings' limit or their own.
+- Time owed is whole minutes, from 0 up to the cap. No event lowers it. Waiting lowers it by exactly
+  the minutes that the competition counts, and by none while the player is off. Adding up the
+  minutes of an absence is only tested.
+- A young bowler's spell and day never go past the limits of their rule, and once a spell is broken
+  they can't bowl until its rest is over. Giving each player their rule is only tested.
+- Changing ends never resets a spell. A spell's count starts again only at stumps, in a long break,
+  or when the overs missed have reached its rest, which is at least three. Timing the break, and
+  counting the overs missed across a match, are only tested.
+
+The rest is only tested. That nobody is excluded without cause is checked against a slow model on
+random matches, and earliest returns by playing those matches on. The reasons that are given, the
+lists of spells, the wording, the scorebook reader and the command have example tests. Indexes and
+arithmetic that the compiler couldn't show to be safe are checked at run time.
