@@ -35,9 +35,17 @@ fn read_competition(file: cli.File) -> Competition {
   bytes = io.read(file.path()) catch e { fail Failure { kind: :bad_setup, message: "{e}" } }
 
   // A misspelled rule is refused, since skipping it would let through bowlers whom it should stop.
-  json.decode_strict<Competition>(bytes) catch e {
+  competition = json.decode_strict<Competition>(bytes) catch e {
     fail Failure { kind: :bad_setup, message: "in the rules: {e}" }
   }
+
+  // The match would refuse this too, but that would look like the scorebook's fault.
+  if competition.repeated_age() is some(age) {
+    message = "in the rules: {bowling.Refusal.repeated_age(age).text()}"
+    fail Failure { kind: :bad_setup, message }
+  }
+
+  competition
 }
 
 fn read_scorebook(file: cli.FileOrDash) -> Text {

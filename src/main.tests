@@ -1,5 +1,5 @@
 // These tests run the real main on a simulated machine.
-import server/scenarios { CommandResult, run_command }
+import server/scenarios { CommandResult, run_command, start_command }
 
 const rules: [u8] = embed "../demo/juniors.json"
 const demo: [u8] = embed "../demo/match.txt"
@@ -89,5 +89,17 @@ test "a missing file or a bad rule exits with 2" with scenarios {
     scenarios.write_file("rules", `{"age_rule": []}`)
     expect run_command("rules demo")
       == failure(2, "in the rules: line 1: age_rule isn't allowed here. Did you mean age_rules?")
+    rule = `{"max_age": 13, "spell": 5, "day": 10}`
+    scenarios.write_file("rules", `{"age_rules": [` + "{rule}, {rule}" + `]}`)
+    expect run_command("rules demo")
+      == failure(2, "in the rules: there are two rules for players up to 13")
+  })
+}
+
+test "lost output exits with 3" with scenarios {
+  with_tool(() => {
+    process = start_command("rules demo")
+    process.close_output()
+    expect process.wait_for_exit(1m) == 3
   })
 }
