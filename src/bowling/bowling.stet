@@ -116,6 +116,13 @@ pub fn Match.new(competition: Competition, fielding: Team, batting: Team) -> Mat
 pub fn Match.advance_to(edit self, time: Time) fails Refusal {
   claim fails == (time < old @now)
   claim if fails { identical(self, old self) }
+  claim identical(self, Match {
+    ..old self,
+    players: @players,
+    now: @now,
+    last_played: @last_played,
+  })
+
   claim @players.size == old @players.size
   claim if succeeds {
     every i, before in old @players { (old self).is_fair_wait(time, before, @players[i]) }
@@ -153,6 +160,10 @@ pub fn Match.record(edit self, event: Event) fails Refusal {
   claim if succeeds and event is :ball(name, _) {
     every player in old @players { player.name != name or (old self).is_free_to_bowl(player) }
   }
+
+  claim @competition == old @competition and @teams == old @teams
+  claim if succeeds { follows_overs(event, old @innings, @innings) }
+  claim if succeeds { follows_terms(event, old self, self) }
 
   claim @players.size == old @players.size
   claim every i, before in old @players { is_fair_change(event, before, @players[i]) }

@@ -15,6 +15,15 @@ test "nobody bowls two overs in a row" {
   expect game.eligible() == ["Ann", "Bea", "Dee", "Eve"]
 }
 
+test "a break, or the night, doesn't wipe out the overs that were bowled" {
+  var game = start(Competition { overs: Limits { per_bowler: 1 } })
+  bowl_overs(edit game, "Cat Bea")
+  game.record(each(:interval, :stoppage, :stumps))
+  game.record(:play)
+  expect game.exclusions("Bea") == [:bowled_last_over, :innings_limit(1)]
+  expect game.exclusions("Cat") == [:innings_limit(1)]
+}
+
 test "a bowler who is able to has to finish the over" {
   var game = start(Competition {})
   bowl_balls(edit game, "Bea", 1)

@@ -30,6 +30,24 @@ spec fn share_no_bowler(earlier: Over, later: Over) -> Bool {
   every name in later.bowlers { not earlier.bowlers.has(name) }
 }
 
+// The ball is put down to its bowler, the sixth fair one ends the over, and nothing else changes.
+pub spec fn adds_ball(before: Innings, after: Innings, name: Str, delivery: Delivery) -> Bool {
+  count = before.completed.size
+  bowlers = before.current.bowlers + if before.current.bowlers.last() == name { [] } else { [name] }
+  after.number == before.number
+    and if delivery is :fair and before.balls == 5 {
+      after.completed.size == count + 1
+        and after.completed[..count] == before.completed
+        and after.completed[count].bowlers == bowlers
+        and after.current.bowlers.is_empty()
+        and after.balls == 0
+    } else {
+      after.completed == before.completed
+        and after.current.bowlers == bowlers
+        and after.balls == before.balls + if delivery is :fair { 1 } else { 0 }
+    }
+}
+
 pub fn Innings.new(number: Int) -> Innings { Innings { number } }
 
 // The over that the next ball belongs to.
@@ -59,6 +77,7 @@ pub fn Innings.bowl(edit self, name: Str, delivery: Delivery) -> Bool {
   proved require not @bowled_in_last_over(name)
 
   claim result == (delivery is :fair and old @balls == 5)
+  claim adds_ball(old self, self, name, delivery)
 
   // The ball is put down to its bowler, and nobody's part in an over is forgotten.
   claim @completed.size == old @completed.size + if result { 1 } else { 0 }

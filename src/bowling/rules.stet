@@ -14,6 +14,7 @@ spec fn Match.is_free_to_bowl(self, player: Player) -> Bool {
     and player.attendance.absence is none
     and player.attendance.owed == 0
     and not player.is_injured
+    and (@innings.completed.last() is not some(last) or not last.bowlers.has(player.name))
     and (@limits.innings is not some(limit) or @innings.completed.size < limit)
     and (@limits.per_bowler is not some(limit) or is_finishing or overs_before < limit)
 }
@@ -54,4 +55,26 @@ spec fn Match.is_fair_wait(self, time: Int, before: Player, after: Player) -> Bo
   after.attendance.owed == max(before.attendance.owed - served, 0)
     and after.workload.today == before.workload.today
     and (is_long_break or after.workload.spell == before.workload.spell)
+}
+
+// Only a ball adds to the overs of an innings, and only a new innings starts them afresh.
+spec fn follows_overs(event: Event, before: Innings, after: Innings) -> Bool {
+  match event {
+    :ball(bowler, delivery) => innings.adds_ball(before, after, bowler, delivery)
+    :new_innings(_) => after.number == before.number + 1 and is_unstarted(after)
+    else => after == before
+  }
+}
+
+spec fn is_unstarted(overs: Innings) -> Bool {
+  overs.completed.is_empty() and overs.current.bowlers.is_empty() and overs.balls == 0
+}
+
+// An innings has one fielding team, and the competition's limits until they're revised.
+spec fn follows_terms(event: Event, before: Match, after: Match) -> Bool {
+  match event {
+    :new_limits(limits) => after.limits == limits and after.fielding == before.fielding
+    :new_innings(team) => after.limits == before.competition.overs and after.fielding == team
+    else => after.limits == before.limits and after.fielding == before.fielding
+  }
 }
