@@ -95,3 +95,22 @@ test "time owed carries over to the next day" {
   expect game.day == 2
   expect game.exclusions("Bea") == [:owes_time(20)]
 }
+
+test "an injury and an absence outlast every break, innings and night" {
+  var game = start_with(TimeOwed {})
+  game.record(:injured("Bea"))
+  game.record(:off("Bea", false))
+  wait(edit game, 7)
+  game.record(each(:interval, :stoppage, :stumps, :new_innings("Hawks")))
+  wait(edit game, 60)
+  game.record(:play)
+  expect game.exclusions("Bea") == [:injured, :off_field(7)]
+}
+
+test "a minute is worked off once, however often the clock is set to it" {
+  var game = start_with(TimeOwed {})
+  miss(edit game, "Bea", 10)
+  for _ in 0..3 { game.advance_to(613) }
+  expect game.now == 613
+  expect game.exclusions("Bea") == [:owes_time(7)]
+}

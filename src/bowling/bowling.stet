@@ -4,7 +4,7 @@ pub module
 
 part forecast, rules, wording
 
-import ./attendance { Activity }
+import ./attendance { Absence, Activity }
 import ./competition
 import ./innings { Innings }
 import ./player { Player }
@@ -87,6 +87,8 @@ pub type Match {
     every j in 0..i { @players[i].name != @players[j].name }
   }
   claim every player in @players { is_within_cap(player, @competition.time_owed) }
+  claim @last_played <= @now
+  claim if @phase is :playing { @last_played == @now }
 
 // Events refer to teams and players by name, so no two teams or players may share one.
 pub fn Match.new(competition: Competition, fielding: Team, batting: Team) -> Match fails Refusal {
@@ -116,6 +118,8 @@ pub fn Match.new(competition: Competition, fielding: Team, batting: Team) -> Mat
 pub fn Match.advance_to(edit self, time: Time) fails Refusal {
   claim fails == (time < old @now)
   claim if fails { identical(self, old self) }
+  claim if succeeds { @now == time }
+  claim @phase is :playing or @last_played == old @last_played
   claim identical(self, Match {
     ..old self,
     players: @players,
@@ -157,6 +161,7 @@ pub fn Match.record(edit self, event: Event) fails Refusal {
     succeeds == (old @phase is :playing and (old self).eligible().has(name))
   }
 
+  claim event is :ball(_, _) or succeeds == (old self).makes_sense(event)
   claim if succeeds and event is :ball(name, _) {
     every player in old @players { player.name != name or (old self).is_free_to_bowl(player) }
   }
@@ -164,11 +169,24 @@ pub fn Match.record(edit self, event: Event) fails Refusal {
   claim @competition == old @competition and @teams == old @teams
   claim if succeeds { follows_overs(event, old @innings, @innings) }
   claim if succeeds { follows_terms(event, old self, self) }
+  claim if succeeds {
+    follows_clock(event, old self, self) and follows_phase(event, old self, self)
+  }
 
   claim @players.size == old @players.size
   claim every i, before in old @players { is_fair_change(event, before, @players[i]) }
   claim if succeeds {
     every i, before in old @players { is_counted(event, (old self).over(), before, @players[i]) }
+  }
+
+  claim if succeeds {
+    every i, before in old @players { follows_fitness(event, before, @players[i]) }
+  }
+
+  claim if succeeds {
+    every i, before in old @players {
+      follows_absence(event, @competition.time_owed, before, @players[i])
+    }
   }
 
   match event {

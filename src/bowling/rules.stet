@@ -25,6 +25,7 @@ spec fn is_fair_change(event: Event, before: Player, after: Player) -> Bool {
     and bowler != before.name
     and workload.is_one_over_from_rested(before.workload)
   after.name == before.name
+    and after.team == before.team
     and after.attendance.owed >= before.attendance.owed
     and (event is :stumps or is_rested or workload.keeps_spell(before.workload, after.workload))
 }
@@ -38,7 +39,7 @@ spec fn is_counted(event: Event, over: OverId, before: Player, after: Player) ->
 }
 
 // Waiting until `time` works off a minute for each one that the competition counts, and no others.
-// It ends a spell only in a long break.
+// It adds the minutes of fielding to an absence, and ends a spell only in a long break.
 spec fn Match.is_fair_wait(self, time: Int, before: Player, after: Player) -> Bool {
   rules = @competition.time_owed
   counts = match @phase {
@@ -52,9 +53,51 @@ spec fn Match.is_fair_wait(self, time: Int, before: Player, after: Player) -> Bo
   is_long_break = @phase is not :playing
     and @competition.long_break is some(length)
     and time - @last_played >= length
-  after.attendance.owed == max(before.attendance.owed - served, 0)
+  missed = if @phase is :playing and before.team == @fielding { time - @now } else { 0 }
+  (after.name, after.team, after.is_injured) == (before.name, before.team, before.is_injured)
+    and after.attendance.owed == max(before.attendance.owed - served, 0)
+    and is_longer_by(missed, before.attendance.absence, after.attendance.absence)
     and after.workload.today == before.workload.today
     and (is_long_break or after.workload.spell == before.workload.spell)
+}
+
+// Waiting neither begins an absence nor ends one.
+spec fn is_longer_by(minutes: Int, before: Absence?, after: Absence?) -> Bool {
+  earlier = before else return after is none
+  after is some(later)
+    and later.is_excused == earlier.is_excused
+    and later.missed == earlier.missed + minutes
+}
+
+// An injury begins and ends only with an event that says so, and names the player.
+spec fn follows_fitness(event: Event, before: Player, after: Player) -> Bool {
+  after.is_injured == match event {
+    :injured(name) if name == before.name => true
+    :fit(name) if name == before.name => false
+    else => before.is_injured
+  }
+}
+
+// So does an absence. Its end is the only event that changes what the player owes.
+spec fn follows_absence(event: Event, rules: TimeOwed, before: Player, after: Player) -> Bool {
+  match event {
+    :off(name, is_excused) if name == before.name => after.attendance.absence
+        == Absence { is_excused, missed: 0 }
+      and after.attendance.owed == before.attendance.owed
+    :on(name) if name == before.name =>
+      after.attendance.absence is none and after.attendance.owed == owed_on_return(before, rules)
+    else => after.attendance == before.attendance
+  }
+}
+
+// An absence that's unexcused and longer than the grace is owed in full, as far as the cap.
+spec fn owed_on_return(player: Player, rules: TimeOwed) -> Int {
+  owed = player.attendance.owed
+  away = player.attendance.absence else return owed
+  if away.is_excused or away.missed <= rules.grace { return owed }
+
+  total = owed + away.missed
+  min(total, rules.cap else total)
 }
 
 // Only a ball adds to the overs of an innings, and only a new innings starts them afresh.
@@ -76,5 +119,52 @@ spec fn follows_terms(event: Event, before: Match, after: Match) -> Bool {
     :new_limits(limits) => after.limits == limits and after.fielding == before.fielding
     :new_innings(team) => after.limits == before.competition.overs and after.fielding == team
     else => after.limits == before.limits and after.fielding == before.fielding
+  }
+}
+
+// An event takes no time. A break is timed from the end of play, whatever happens during it.
+spec fn follows_clock(event: Event, before: Match, after: Match) -> Bool {
+  if event is :stumps { return after.day == before.day + 1 and after.now == 0 }
+
+  after.day == before.day
+    and after.now == before.now
+    and (event is :play or after.last_played == before.last_played)
+}
+
+// Play starts and stops when an event says so. It also stops for an interval when an innings ends.
+spec fn follows_phase(event: Event, before: Match, after: Match) -> Bool {
+  ends_innings =
+    event is :new_innings(_) or (event is :ball(_, _) | :new_limits(_) and after.is_out_of_overs())
+  match event {
+    :play => after.phase is :playing
+    :interval => after.phase is :interval
+    :stoppage => after.phase is :stoppage
+    :stumps => after.phase is :before_play
+    _ if before.phase is :playing and ends_innings => after.phase is :interval
+    else => after.phase == before.phase
+  }
+}
+
+spec fn Match.is_out_of_overs(self) -> Bool {
+  @limits.innings is some(limit) and @innings.completed.size >= limit
+}
+
+// When an event is accepted. A ball has further rules.
+spec fn Match.makes_sense(self, event: Event) -> Bool {
+  overs_begun = @innings.completed.size + min(@innings.current.bowlers.size, 1)
+  match event {
+    :ball(_, _) => @phase is :playing
+    :injured(name) => any player in @players { player.name == name and not player.is_injured }
+    :fit(name) => any player in @players { player.name == name and player.is_injured }
+    :off(name, _) => any player in @players {
+      player.name == name and player.attendance.absence is none
+    }
+    :on(name) => any player in @players {
+      player.name == name and player.attendance.absence is not none
+    }
+    :play => @phase is not :playing and not @is_out_of_overs()
+    :interval | :stoppage | :stumps => true
+    :new_limits(limits) => limits.innings is not some(limit) or overs_begun <= limit
+    :new_innings(team) => team == @teams[0] or team == @teams[1]
   }
 }
