@@ -180,6 +180,10 @@ pub fn Match.record(edit self, event: Event) fails Refusal {
   }
 
   claim if succeeds {
+    every i, before in old @players { follows_workload(event, old @innings, before, @players[i]) }
+  }
+
+  claim if succeeds {
     every i, before in old @players { follows_fitness(event, before, @players[i]) }
   }
 
@@ -241,6 +245,11 @@ pub fn Match.exclusions(self, name: Str) -> List<Exclusion> fails Refusal {
 
 // This player's spells in the match so far, in order.
 pub fn Match.spells(self, name: Str) -> List<Spell> fails Refusal {
+  claim succeeds == @players.any(player => player.name == name)
+  claim every player in @players {
+    if player.name == name { succeeds and workload.lists_spells(result, player.workload) }
+  }
+
   @players[@find(name)].workload.spells()
 }
 

@@ -58,7 +58,12 @@ spec fn Match.is_fair_wait(self, time: Int, before: Player, after: Player) -> Bo
     and after.attendance.owed == max(before.attendance.owed - served, 0)
     and is_longer_by(missed, before.attendance.absence, after.attendance.absence)
     and after.workload.today == before.workload.today
-    and (is_long_break or after.workload.spell == before.workload.spell)
+    and after.workload.rule == before.workload.rule
+    and if is_long_break {
+      workload.ends_spell(before.workload, after.workload)
+    } else {
+      after.workload == before.workload
+    }
 }
 
 // Waiting neither begins an absence nor ends one.
@@ -67,6 +72,20 @@ spec fn is_longer_by(minutes: Int, before: Absence?, after: Absence?) -> Bool {
   after is some(later)
     and later.is_excused == earlier.is_excused
     and later.missed == earlier.missed + minutes
+}
+
+// Only balls and stumps change a player's spells, their rest and their overs today.
+spec fn follows_workload(event: Event, overs: Innings, before: Player, after: Player) -> Bool {
+  over = OverId { innings: overs.number, number: overs.completed.size + 1 }
+  match event {
+    :ball(bowler, _) if bowler == before.name =>
+      workload.counts_over(before.workload, after.workload, over)
+    :ball(_, :fair) if overs.balls == 5 =>
+      workload.counts_rest(before.workload, after.workload, over)
+    :stumps =>
+      workload.ends_spell(before.workload, after.workload) and after.workload.today.is_empty()
+    else => after.workload == before.workload
+  }
 }
 
 // An injury begins and ends only with an event that says so, and names the player.

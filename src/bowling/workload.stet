@@ -40,6 +40,47 @@ pub spec fn is_one_over_from_rested(workload: Workload) -> Bool {
   workload.missed + 1 >= overs_of_rest(workload.rule, workload.spell.size)
 }
 
+// A ball is counted in the spell and the day, once for each over.
+pub spec fn counts_over(before: Workload, after: Workload, over: OverId) -> Bool {
+  after.finished == before.finished
+    and after.spell == ending_with(before.spell, over)
+    and after.today == ending_with(before.today, over)
+    and after.missed == 0
+}
+
+spec fn ending_with(overs: [OverId], over: OverId) -> [OverId] {
+  if overs.last() == over { overs } else { overs + [over] }
+}
+
+// A complete over is one of rest for everyone who is in a spell and had no part in it.
+pub spec fn counts_rest(before: Workload, after: Workload, over: OverId) -> Bool {
+  if before.spell.is_empty() or before.spell.last() == over { return after == before }
+
+  after.today == before.today
+    and if is_one_over_from_rested(before) {
+      ends_spell(before, after)
+    } else {
+      after.finished == before.finished
+        and after.spell == before.spell
+        and after.missed == before.missed + 1
+    }
+}
+
+// No more rest is due, and the spell is still on the list.
+pub spec fn ends_spell(before: Workload, after: Workload) -> Bool {
+  after.spell.is_empty() and after.missed == 0 and lists_spells(after.finished, before)
+}
+
+// These are the finished spells, and then the latest one.
+pub spec fn lists_spells(spells: [Spell], workload: Workload) -> Bool {
+  if workload.spell.is_empty() { return spells == workload.finished }
+
+  count = workload.finished.size
+  spells.size == count + 1
+    and spells[..count] == workload.finished
+    and spells[count].overs == workload.spell
+}
+
 pub fn Workload.new(rule: AgeRule?) -> Workload { Workload { rule } }
 
 pub fn Workload.spells(self) -> List<Spell> {

@@ -23,6 +23,21 @@ test "overs are joined into spells, across a change of ends" {
   expect spells_of(game, "Eve").is_empty()
 }
 
+test "spells are kept past long breaks, innings and nights" {
+  var game = start_with(spell: 5)
+  bowl_overs(edit game, "Ann Bea Ann Bea")
+  game.record(:interval)
+  wait(edit game, 40)
+  game.record(:play)
+  bowl_overs(edit game, "Ann")
+  game.record(:stumps)
+  game.record(:new_innings("Hawks"))
+  game.record(:play)
+  bowl_overs(edit game, "Bea Ann")
+  expect spells_of(game, "Ann") == [[1, 3], [5], [2]]
+  expect game.spells("Ann").map(spell => spell.overs[0].innings) == [1, 1, 2]
+}
+
 test "after a full spell, as many overs have to be bowled from the same end" {
   var game = start_with(spell: 2)
   bowl_overs(edit game, "Ann Bea Ann Bea")
