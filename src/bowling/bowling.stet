@@ -92,16 +92,51 @@ pub type Match {
 
 // Events refer to teams and players by name, so no two teams or players may share one.
 pub fn Match.new(competition: Competition, fielding: Team, batting: Team) -> Match fails Refusal {
+  spec members = fielding.members + batting.members
+
+  claim if fails {
+    fielding.name == batting.name
+      or competition.repeated_age() is not none
+      or any i in 0..members.size {
+        any j in 0..i { members[i].name == members[j].name }
+      }
+  }
+
+  claim if succeeds {
+    result.competition == competition
+      and result.teams == [fielding.name, batting.name]
+      and (result.fielding, result.limits) == (fielding.name, competition.overs)
+      and (result.day, result.now, result.innings.number) == (1, 0, 1)
+      and result.phase is :before_play
+      and is_unstarted(result.innings)
+  }
+
+  claim if succeeds { result.players.size == members.size }
+  claim if succeeds {
+    every i, member in members {
+      team = if i < fielding.members.size { fielding.name } else { batting.name }
+      is_entered_as(result.players[i], member, team, competition)
+    }
+  }
+
   if fielding.name == batting.name { fail Refusal.repeated_name(batting.name) }
   if competition.repeated_age() is some(age) { fail Refusal.repeated_age(age) }
 
-  var players = List<Player>(), names = Set<Text>()
-  for team in [fielding, batting] {
-    for member in team.members {
-      if names.has(member.name) { fail Refusal.repeated_name(member.name) }
-      names.add(member.name)
-      players.push(Player.new(member, team.name, competition))
+  players = fielding.members.map(member => Player.new(member, fielding.name, competition))
+    + batting.members.map(member => Player.new(member, batting.name, competition))
+  var names = Set<Text>()
+  for at, player in players {
+    invariant every name: Text {
+      names.has(name) == any i in 0..at { players[i].name == name }
     }
+
+    invariant every i in 0..at {
+      every j in 0..i { players[i].name != players[j].name }
+    }
+
+    prove every i in 0..players.size { players[i].name == members[i].name }
+    if names.has(player.name) { fail Refusal.repeated_name(player.name) }
+    names.add(player.name)
   }
 
   Match {

@@ -52,6 +52,10 @@ pub fn Competition.rule_for(self, age: Size?) -> AgeRule? {
 
 // Returns an age for which there are two rules, since there's no telling which was meant.
 pub fn Competition.repeated_age(self) -> Size? {
+  claim (result is none) == every rule in @age_rules {
+    @age_rules.count(other => other.max_age == rule.max_age) <= 1
+  }
+
   repeated = @age_rules.first_where(rule => @age_rules.count(r => r.max_age == rule.max_age) > 1)
   repeated?.max_age
 }

@@ -6,6 +6,25 @@ spec fn is_within_cap(player: Player, rules: TimeOwed) -> Bool {
   rules.cap is not some(cap) or player.attendance.owed <= cap
 }
 
+// A player starts fit, on the field and owing nothing, with no overs to their name.
+spec fn is_entered_as(player: Player, member: Member, team: Str, competition: Competition) -> Bool {
+  (player.name, player.team, player.is_injured) == (member.name, team, false)
+    and player.attendance.absence is none
+    and player.attendance.owed == 0
+    and player.workload.today.is_empty()
+    and workload.lists_spells([], player.workload)
+    and is_rule_for(player.workload.rule, member.age, competition.age_rules)
+}
+
+// A player has the rule with the lowest age that covers them, and none only if no rule does.
+spec fn is_rule_for(given: AgeRule?, age: Size?, rules: [AgeRule]) -> Bool {
+  years = age else return given is none
+  chosen = given else return every rule in rules { rule.max_age < years }
+  rules.has(chosen)
+    and years <= chosen.max_age
+    and every rule in rules { rule.max_age < years or chosen.max_age <= rule.max_age }
+}
+
 // What has to be true of anyone whose ball is accepted.
 spec fn Match.is_free_to_bowl(self, player: Player) -> Bool {
   overs_before = @innings.completed.count(over => over.bowlers.has(player.name))
