@@ -35,6 +35,14 @@ test "absences add up as far as the cap" {
   expect game.exclusions("Bea") == [:owes_time(30)]
 }
 
+test "a player who goes off while they still owe is told all that they would owe" {
+  var game = start_with(TimeOwed {})
+  miss(edit game, "Bea", 20)
+  game.record(:off("Bea", false))
+  wait(edit game, 3)
+  expect game.exclusions("Bea") == [:off_field(23)]
+}
+
 test "an excused absence adds nothing, and works nothing off" {
   var game = start_with(TimeOwed {})
   miss(edit game, "Bea", 10)

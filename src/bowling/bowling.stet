@@ -270,11 +270,26 @@ pub fn Match.names(self) -> List<Text> { @players.map(player => player.name) }
 
 // Those who may bowl the next ball, in team order. In a break, that's if play resumed now.
 pub fn Match.eligible(self) -> List<Text> {
+  claim every name: Text {
+    result.has(name) == any player in @players { player.name == name and @may_bowl(player) }
+  }
+
   @players.filter(player => @exclusions_of(player).is_empty()).map(player => player.name)
 }
 
 // Every reason why this player may not bowl the next ball.
 pub fn Match.exclusions(self, name: Str) -> List<Exclusion> fails Refusal {
+  claim succeeds == @players.any(player => player.name == name)
+  claim every player in @players {
+    if player.name == name {
+      succeeds and every reason: Exclusion { result.has(reason) == @is_reason(player, reason) }
+    }
+  }
+
+  claim every player in @players {
+    if player.name == name { succeeds and result.is_empty() == @may_bowl(player) }
+  }
+
   @exclusions_of(@players[@find(name)])
 }
 
@@ -299,6 +314,9 @@ fn Match.has_over(self, number: Int) -> Bool {
 fn Match.is_innings_complete(self) -> Bool { not @has_over(@over().number) }
 
 fn Match.exclusions_of(self, player: Player) -> List<Exclusion> {
+  claim result.is_empty() == @may_bowl(player)
+  claim every reason: Exclusion { result.has(reason) == @is_reason(player, reason) }
+
   var reasons = @own_exclusions(player)
   if player.team == @fielding and @over_holder() is some(holder) and holder != player.name {
     reasons.push(:over_in_progress(holder))
@@ -310,6 +328,8 @@ fn Match.exclusions_of(self, player: Player) -> List<Exclusion> {
 // A bowler has to finish their over. Someone else may take it on only while they can't.
 // `after_minutes` looks that far ahead, to when they may have worked off what they owe.
 fn Match.over_holder(self, after_minutes: Int = 0) -> Text? {
+  claim if after_minutes == 0 { result == @has_to_finish() }
+
   name = try @innings.current_bowler()
   bowler = try @players.first_where(player => player.name == name)
   is_able =
@@ -319,6 +339,11 @@ fn Match.over_holder(self, after_minutes: Int = 0) -> Text? {
 
 // The reasons that don't depend on whether another bowler has to finish the over.
 fn Match.own_exclusions(self, player: Player) -> List<Exclusion> {
+  claim result.is_empty() == @is_able(player)
+  claim every reason: Exclusion {
+    result.has(reason) == (reason is not :over_in_progress(_) and @is_reason(player, reason))
+  }
+
   var reasons = List<Exclusion>()
   if player.team != @fielding {
     reasons.push(:batting)

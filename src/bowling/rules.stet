@@ -38,6 +38,69 @@ spec fn Match.is_free_to_bowl(self, player: Player) -> Bool {
     and (@limits.per_bowler is not some(limit) or is_finishing or overs_before < limit)
 }
 
+// Nothing but another bowler's unfinished over stands in this player's way.
+spec fn Match.is_able(self, player: Player) -> Bool {
+  @is_free_to_bowl(player) and not @is_done_for_day(player) and not @is_resting(player)
+}
+
+// Everyone who meets this is eligible, so nobody is excluded without cause.
+spec fn Match.may_bowl(self, player: Player) -> Bool {
+  @is_able(player) and (@has_to_finish() is not some(bowler) or bowler == player.name)
+}
+
+// Whoever bowled the latest ball of an unfinished over, if they're able to go on.
+spec fn Match.has_to_finish(self) -> Text? {
+  name = try @innings.current.bowlers.last()
+  if @players.any(player => player.name == name and @is_able(player)) { name } else { none }
+}
+
+spec fn Match.ends_with_this_over(self, overs: [OverId]) -> Bool {
+  overs.last() is some(last)
+    and (last.innings, last.number) == (@innings.number, @innings.completed.size + 1)
+}
+
+spec fn Match.is_done_for_day(self, player: Player) -> Bool {
+  player.workload.rule is some(rule)
+    and player.workload.today.size >= rule.day
+    and not @ends_with_this_over(player.workload.today)
+}
+
+// A young bowler rests after a spell that's full, or that three overs have broken.
+spec fn Match.is_resting(self, player: Player) -> Bool {
+  spell = player.workload.spell
+  player.workload.rule is some(rule)
+    and not spell.is_empty()
+    and (spell.size >= rule.spell or player.workload.missed >= 3)
+    and not @ends_with_this_over(spell)
+}
+
+// When each reason is given, and with what figures.
+spec fn Match.is_reason(self, player: Player, reason: Exclusion) -> Bool {
+  is_fielding = player.team == @fielding
+  is_in_innings = is_fielding and not @is_out_of_overs()
+  is_away = player.attendance.absence is not none
+  load = player.workload
+  match reason {
+    :batting => not is_fielding
+    :innings_complete => is_fielding and @is_out_of_overs()
+    :injured => player.is_injured
+    :off_field(owed) => is_away and owed == owed_on_return(player, @competition.time_owed)
+    :owes_time(owed) => not is_away and owed == player.attendance.owed and owed > 0
+    :bowled_last_over =>
+      is_in_innings and @innings.completed.last() is some(last) and last.bowlers.has(player.name)
+    :innings_limit(limit) => is_in_innings
+      and @limits.per_bowler == limit
+      and @innings.completed.count(over => over.bowlers.has(player.name)) >= limit
+      and not @innings.current.bowlers.has(player.name)
+    :daily_limit(limit) => @is_done_for_day(player) and load.rule?.day == limit
+    :resting(rest) => @is_resting(player)
+      and rest.spell_overs == load.spell.size
+      and rest.overs_left == workload.overs_of_rest(load.rule, load.spell.size) - load.missed
+    :over_in_progress(bowler) =>
+      is_fielding and bowler != player.name and @has_to_finish() == bowler
+  }
+}
+
 // No event lowers what a player owes. Only stumps, or an over that completes a rest, ends a spell.
 spec fn is_fair_change(event: Event, before: Player, after: Player) -> Bool {
   is_rested = event is :ball(bowler, _)

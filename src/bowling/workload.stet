@@ -24,7 +24,7 @@ pub type Workload {
   // A young bowler is never past their limit for a spell or a day.
   claim if @rule is some(limits) { @spell.size <= limits.spell and @today.size <= limits.day }
 
-spec fn overs_of_rest(rule: AgeRule?, spell_overs: Int) -> Int {
+pub spec fn overs_of_rest(rule: AgeRule?, spell_overs: Int) -> Int {
   if rule is some(limits) { max(3, spell_overs * limits.rest) } else { 3 }
 }
 
