@@ -2,7 +2,7 @@
 
 pub module
 
-part forecast, rules, wording
+part forecast, proved, rules, wording
 
 import ./attendance { Absence, Activity }
 import ./competition
@@ -89,6 +89,8 @@ pub type Match {
   claim every player in @players { is_within_cap(player, @competition.time_owed) }
   claim @last_played <= @now
   claim if @phase is :playing { @last_played == @now }
+  // This covers a method that's added later too.
+  claim every pub method { keeps_past(old self, self) }
 
 // Events refer to teams and players by name, so no two teams or players may share one.
 pub fn Match.new(competition: Competition, fielding: Team, batting: Team) -> Match fails Refusal {

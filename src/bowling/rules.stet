@@ -6,6 +6,21 @@ spec fn is_within_cap(player: Player, rules: TimeOwed) -> Bool {
   rules.cap is not some(cap) or player.attendance.owed <= cap
 }
 
+// The rules stay the same, time doesn't go back, and no over of an innings is forgotten before it
+// ends.
+spec fn keeps_past(before: Match, after: Match) -> Bool {
+  after.competition == before.competition
+    and (after.day > before.day or (after.day == before.day and after.now >= before.now))
+    and (after.innings.number > before.innings.number or keeps_overs(before.innings, after.innings))
+}
+
+spec fn keeps_overs(before: Innings, after: Innings) -> Bool {
+  count = before.completed.size
+  after.number == before.number
+    and before.completed.is_prefix_of(after.completed)
+    and before.current.bowlers.is_prefix_of((after.completed.get(count) else after.current).bowlers)
+}
+
 // A player starts fit, on the field and owing nothing, with no overs to their name.
 spec fn is_entered_as(player: Player, member: Member, team: Str, competition: Competition) -> Bool {
   (player.name, player.team, player.is_injured) == (member.name, team, false)

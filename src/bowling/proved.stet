@@ -1,0 +1,76 @@
+// What must never happen over many steps of a match. Each function makes the calls that a user
+// would, and is proved to return true for any match and any steps. The claims in bowling.stet say
+// what one step does, and these would catch a mistake in how they add up.
+
+part of bowling
+
+type Step = wait_until(Time) | event(Event)
+
+// Returns false if the step was refused.
+fn Match.take_step(edit self, step: Step) -> Bool {
+  match step {
+    :wait_until(time) => @advance_to(time) catch _ { return false }
+    :event(event) => @record(event) catch _ { return false }
+  }
+
+  true
+}
+
+// Whatever comes between two balls by one bowler, the second isn't in the over after the first's.
+fn never_bowls_the_next_over(
+  take start: Match,
+  name: Text,
+  kinds: [Delivery; 2],
+  steps: [Step],
+) -> Bool {
+  claim result
+
+  var game = start
+  first = game.over()
+  if not game.take_step(:event(:ball(name, kinds[0]))) { return true }
+
+  for step in steps {
+    invariant remembers(game.innings, first, name)
+
+    _ = game.take_step(step)
+  }
+
+  second = game.over()
+  is_next = second.innings == first.innings and second.number == first.number + 1
+  not (is_next and game.take_step(:event(:ball(name, kinds[1]))))
+}
+
+spec fn remembers(overs: Innings, over: OverId, name: Str) -> Bool {
+  if overs.number != over.innings { return overs.number > over.innings }
+  if over.number == overs.completed.size + 1 { return overs.current.bowlers.has(name) }
+
+  1 <= over.number <= overs.completed.size and overs.completed[over.number - 1].bowlers.has(name)
+}
+
+// A player who is hurt or goes off doesn't bowl until the event that says they're fit or back.
+fn never_bowls_until_back(
+  take start: Match,
+  name: Text,
+  steps: [Step],
+  kind: Delivery,
+  is_hurt: Bool,
+  is_excused: Bool,
+) -> Bool {
+  claim result
+
+  var game = start
+  leaving: Event = if is_hurt { :injured(name) } else { :off(name, is_excused) }
+  returning: Event = if is_hurt { :fit(name) } else { :on(name) }
+  if not game.take_step(:event(leaving)) { return true }
+
+  for step in steps {
+    invariant every player in game.players {
+      player.name != name
+        or if is_hurt { player.is_injured } else { player.attendance.absence is not none }
+    }
+
+    if step != :event(returning) { _ = game.take_step(step) }
+  }
+
+  not game.take_step(:event(:ball(name, kind)))
+}
