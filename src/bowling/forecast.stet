@@ -22,6 +22,11 @@ pub data Return {
 }
 
 pub fn Match.earliest_return(self, name: Str) -> Return fails Refusal {
+  claim succeeds == @players.any(player => player.name == name)
+  claim every player in @players {
+    if player.name == name { succeeds and @agrees_with_now(player, result) }
+  }
+
   player = @players[@find(name)]
   owed = player.attendance.owed_if_back(@competition.time_owed)
   this_over = @over()
@@ -51,6 +56,13 @@ pub fn Match.earliest_return(self, name: Str) -> Return fails Refusal {
 
 // When the present break will have lasted long enough to end every rest, if it goes on.
 pub fn Match.long_break_time(self) -> Time? {
+  claim every time: Time {
+    (result == time)
+      == (@phase is not :playing
+        and @competition.long_break is some(length)
+        and time - @last_played == length)
+  }
+
   if @phase is :playing { return none }
   Time.of(try @last_played.checked_add(try @competition.long_break))
 }

@@ -74,3 +74,71 @@ fn never_bowls_until_back(
 
   not game.take_step(:event(:ball(name, kind)))
 }
+
+// Nobody bowls until the clock has run for as long as their earliest return said that they owed.
+fn never_bowls_before_serving(
+  take start: Match,
+  name: Text,
+  steps: [Step],
+  kind: Delivery,
+) -> Bool {
+  claim result
+
+  var game = start, waited = 0
+  earliest = game.earliest_return(name) catch _ { return true }
+  for step in steps {
+    invariant every player in game.players {
+      player.name != name
+        or owed_on_return(player, game.competition.time_owed) >= earliest.owed - waited
+    }
+
+    since = game.now
+    if game.take_step(step) and step is :wait_until(time) { waited += time - since }
+  }
+
+  not (waited < earliest.owed and game.take_step(:event(:ball(name, kind))))
+}
+
+// A bowler who is back within three overs, at either end, is in the same spell, unless the day has
+// ended or there was a long break.
+fn never_gains_a_spell_by_changing_ends(
+  take start: Match,
+  name: Text,
+  kinds: [Delivery; 2],
+  steps: [Step],
+) -> Bool {
+  claim result
+
+  var game = start
+  first = game.over()
+  if not game.take_step(:event(:ball(name, kinds[0]))) { return true }
+  earlier = game.spells(name) catch _ { return false }
+
+  for step in steps {
+    invariant game.innings.number == first.innings
+    invariant first.number <= game.innings.completed.size + 1 <= first.number + 3
+    invariant every player in game.players {
+      player.name != name
+        or (workload.lists_spells(earlier, player.workload)
+          and player.workload.spell.last() == first
+          and player.workload.missed == max(game.innings.completed.size - first.number, 0))
+    }
+
+    if step is :event(:ball(bowler, _)) and bowler == name { break }
+    if step is :event(:stumps) { return true }
+    if step is :wait_until(time) and game.long_break_time() is some(end) and time >= end {
+      return true
+    }
+
+    _ = game.take_step(step)
+    if game.over().innings != first.innings or game.over().number > first.number + 3 { return true }
+  }
+
+  second = game.over()
+  if not game.take_step(:event(:ball(name, kinds[1]))) { return true }
+  later = game.spells(name) catch _ { return false }
+  later.size == earlier.size
+    and later.last() is some(spell)
+    and spell.overs.has(first)
+    and spell.overs.has(second)
+}

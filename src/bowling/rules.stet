@@ -284,3 +284,18 @@ spec fn Match.makes_sense(self, event: Event) -> Bool {
     :new_innings(team) => team == @teams[0] or team == @teams[1]
   }
 }
+
+// The parts of an earliest return that don't look ahead to a later over.
+spec fn Match.agrees_with_now(self, player: Player, earliest: Return) -> Bool {
+  owed = owed_on_return(player, @competition.time_owed)
+  is_today = not earliest.next_innings and not earliest.next_day
+  (earliest == Return {}) == @may_bowl(player)
+    and earliest.when_back == (player.attendance.absence is not none)
+    and earliest.when_fit == player.is_injured
+    and earliest.owed == owed
+    and if is_today and owed > 0 {
+      earliest.time is some(time) and time == @now + owed
+    } else {
+      earliest.time is none
+    }
+}
