@@ -1,7 +1,10 @@
 // Compares a Match with a slow model, on random matches. The model keeps a record of every ball and
 // every minute, and works out each answer from those alone.
 import random
-import ./bowling { AgeRule, Competition, Event, Limits, Match, Member, Phase, Team, TimeOwed }
+import ./bowling {
+  AgeRule, Competition, Event, Exclusion, Limits, Match, Member, OverId, Phase, Rest, Spell, Team,
+  TimeOwed,
+}
 
 const hawks: List<Text> = ["Ann", "Bea", "Cat", "Dee"]
 const owls: List<Text> = ["Xia", "Yan", "Zoe"]
@@ -19,7 +22,7 @@ data Setup {
   per_bowler: Few?,
   spell: Few,
   day: Some,
-  rest: Few,
+  rest: Few?,
   long_break: Some?,
   grace: Few?,
   cap: Some?,
@@ -37,7 +40,7 @@ fn Setup.competition(self) -> Competition {
       stoppages_count,
       intervals_count,
     },
-    age_rules: [AgeRule { max_age: 15, spell: @spell, day: @day, rest: u8(@rest) }],
+    age_rules: [AgeRule { max_age: 15, spell: @spell, day: @day, rest: u8(@rest else 0) }],
     long_break: @long_break,
   }
 }
@@ -129,7 +132,7 @@ fn Model.is_resting(self, name: Str) -> Bool {
   }
 
   overs = @other_overs(spell)
-  if missed < 3 { overs >= @setup.spell } else { missed < overs * @setup.rest }
+  if missed < 3 { overs >= @setup.spell } else { missed < overs * (@setup.rest else 0) }
 }
 
 fn Model.is_able(self, name: Str) -> Bool {
@@ -145,12 +148,80 @@ fn Model.is_able(self, name: Str) -> Bool {
     or (@other_overs(own.filter(ball => ball.day == @day)) < @setup.day and not @is_resting(name))
 }
 
-fn Model.may_bowl(self, name: Str) -> Bool {
-  is_taken = @balls.last() is some(last)
-    and (last.innings, last.over) == (@innings, @over())
-    and last.bowler != name
-    and @is_able(last.bowler)
-  @is_able(name) and not is_taken
+// The bowler who has to finish this over.
+fn Model.holder(self) -> Text? {
+  last = try @balls.last()
+  is_taken = (last.innings, last.over) == (@innings, @over()) and @is_able(last.bowler)
+  if is_taken { last.bowler } else { none }
+}
+
+fn Model.may_bowl(self, name: Str) -> Bool { @is_able(name) and (@holder() else name) == name }
+
+// The bowler's balls, split wherever there was a long break or a gap of three overs.
+fn Model.spells(self, name: Str) -> List<Spell> {
+  var spells = List<Spell>(), previous: Int? = none
+  for at, ball in @balls {
+    if ball.bowler != name { continue }
+
+    is_joined = previous is some(earlier)
+      and @balls[earlier].long_breaks == ball.long_breaks
+      and @overs_missed(earlier, at) < 3
+    if not is_joined { spells.push(Spell { overs: [] }) }
+    spells[spells.size - 1].overs.push_unique(OverId { innings: ball.innings, number: ball.over })
+    previous = at
+  }
+
+  spells
+}
+
+fn Model.rest(self, name: Str) -> Rest {
+  latest = @balls.find_last_where(ball => ball.bowler == name) else panic("they have bowled")
+  spell_overs = @spells(name).last()?.overs.size else panic("they have bowled")
+  due = max(3, spell_overs * (@setup.rest else 0))
+  Rest { spell_overs, overs_left: due - @overs_missed(latest, @balls.size) }
+}
+
+fn Model.owed_if_back(self, name: Str) -> Int {
+  var later = copy self
+  if @away.has(name) { later.record(:on(name)) }
+  later.owed(name)
+}
+
+// In the order in which a scorer is told them.
+fn Model.reasons(self, name: Str) -> List<Exclusion> {
+  own = @balls.filter(ball => ball.bowler == name)
+  this_innings = own.filter(ball => ball.innings == @innings)
+  is_fielding = team_of(name) == @fielding
+  var reasons = List<Exclusion>()
+  if not is_fielding { reasons.push(:batting) }
+  if is_fielding and @is_complete() { reasons.push(:innings_complete) }
+  if is_fielding and not @is_complete() {
+    if this_innings.any(ball => ball.over == @over() - 1) { reasons.push(:bowled_last_over) }
+    if @limits.per_bowler is some(limit)
+        and @other_overs(this_innings) >= limit
+        and not @has_part_in_over(name) {
+      reasons.push(:innings_limit(limit))
+    }
+  }
+
+  if young.has(name) {
+    today = own.filter(ball => ball.day == @day)
+    if @other_overs(today) >= @setup.day { reasons.push(:daily_limit(@setup.day)) }
+    if @is_resting(name) { reasons.push(:resting(@rest(name))) }
+  }
+
+  if @injured.has(name) { reasons.push(:injured) }
+  if @away.has(name) {
+    reasons.push(:off_field(@owed_if_back(name)))
+  } else if @owed(name) > 0 {
+    reasons.push(:owes_time(@owed(name)))
+  }
+
+  if is_fielding and @holder() is some(bowler) and bowler != name {
+    reasons.push(:over_in_progress(bowler))
+  }
+
+  reasons
 }
 
 fn Model.pass_minute(edit self) {
@@ -265,6 +336,57 @@ test "the eligible players and the time owed are the model's" (setup: Setup, see
       if not model.away.has(name) { expect game.earliest_return(name).owed == model.owed(name) }
     }
   })
+}
+
+test "the reasons, the spells and the state of play are the model's" (setup: Setup, seed: u64) {
+  play(setup, seed, (game, model) => {
+    expect (game.day, game.phase, game.fielding) == (model.day, model.phase, model.fielding)
+    expect game.over() == OverId { innings: model.innings, number: model.over() }
+    expect game.balls_in_over() == model.fair_balls % 6
+    expect game.eligible().filter(name => (hawks + owls).has(name))
+      == (hawks + owls).filter(name => model.may_bowl(name))
+    for name in hawks + owls {
+      expect game.exclusions(name) == model.reasons(name)
+      expect game.spells(name) == model.spells(name)
+    }
+  })
+}
+
+// A comparison says nothing about a reason that the random matches never reach.
+test "the random matches reach every reason" {
+  setup = Setup {
+    innings: 8,
+    per_bowler: 3,
+    spell: 2,
+    day: 3,
+    rest: 2,
+    long_break: 4,
+    grace: 1,
+    cap: 12,
+    counts: (false, false, false),
+  }
+
+  var seen = Set<Exclusion>()
+  for seed in 0..20 {
+    play(setup, u64(seed), (game, _) => {
+      for name in hawks + owls { seen.extend(game.exclusions(name)) }
+    })
+  }
+
+  expected: List<Exclusion> = [
+    :batting,
+    :innings_complete,
+    :injured,
+    :off_field(5),
+    :owes_time(5),
+    :bowled_last_over,
+    :innings_limit(3),
+    :daily_limit(3),
+    :resting(Rest { spell_overs: 2, overs_left: 1 }),
+    :over_in_progress("Ann"),
+  ]
+
+  for reason in expected { expect seen.has(reason) }
 }
 
 // Has the current bowler or a spare one finish the over. Returns false if the innings has ended.
