@@ -432,6 +432,29 @@ fn check_return(start: Match, model: Model, name: Str) {
   }
 }
 
+// A return that's put off names just what it waits for: a new innings, a new day, or both.
+fn check_put_off(start: Match, name: Str) {
+  earliest = start.earliest_return(name)
+  if not earliest.next_innings and not earliest.next_day { return }
+  expect earliest.over is none and earliest.time is none and earliest.except is none
+
+  var next_innings = copy start
+  next_innings.record(:new_innings(team_of(name)))
+  expect earliest.next_day == next_innings.exclusions(name).any(reason => reason is :daily_limit(_))
+
+  // Play on until nothing that more overs would cure is left.
+  var game = copy start
+  if game.phase is not :playing { _ = accepts(edit game, :play) }
+  game.advance_to(start.now + earliest.owed)
+  while game.exclusions(name)
+      .any(reason => reason is :bowled_last_over | :resting(_) | :over_in_progress(_)) {
+    if not finish_over(edit game) { break }
+  }
+
+  expect earliest.next_innings == game.exclusions(name)
+    .any(reason => reason is :batting | :innings_complete | :innings_limit(_))
+}
+
 fn Model.has_part_in_over(self, name: Str) -> Bool {
   @balls.any(ball => (ball.bowler, ball.innings, ball.over) == (name, @innings, @over()))
 }
@@ -441,5 +464,11 @@ test "playing on reaches each earliest return, and none sooner" (setup: Setup, s
     for name in if model.fielding == "Hawks" { hawks } else { owls } {
       check_return(game, model, name)
     }
+  })
+}
+
+test "a return is put off only for the innings or the day that it needs" (setup: Setup, seed: u64) {
+  play(setup, seed, (game, _) => {
+    for name in hawks + owls { check_put_off(game, name) }
   })
 }
