@@ -75,6 +75,81 @@ test "a cutoff stops the replay early, or runs the clock on" {
   }
 }
 
+test "a cutoff in a scorebook with no events is on the first day" {
+  game = Scorebook.parse(teams).replay(Competition {}, Cutoff { day: none, time: 600 })
+  expect (game.day, game.now) == (1, 600)
+}
+
+table Person | written: Str {
+  ann        | "Ann Lee"
+  bea        | "Bea"
+  cat        | "Cat"
+}
+
+type Line = over(Person) | wide(Person) | off(Person) | on(Person) | play | stoppage | stumps
+type Gap = Int where 0 <= it <= 9
+type Lines = List<(Gap, Line)> where it.size <= 40
+
+// Makes the calls that the line stands for, and returns its words.
+fn act_out(edit game: Match, line: Line) -> Text {
+  match line {
+    :over(person) => {
+      for _ in game.balls_in_over()..6 { game.record(:ball(person.written, :fair)) }
+      "over {person.written}"
+    }
+    :wide(person) => {
+      game.record(:ball(person.written, :wide))
+      "wide {person.written}"
+    }
+    :off(person) => {
+      game.record(:off(person.written, false))
+      "off {person.written}"
+    }
+    :on(person) => {
+      game.record(:on(person.written))
+      "on {person.written}"
+    }
+    :play => {
+      game.record(:play)
+      "play"
+    }
+    :stoppage => {
+      game.record(:stoppage)
+      "stoppage"
+    }
+    :stumps => {
+      game.record(:stumps)
+      "stumps"
+    }
+  }
+}
+
+test "a replay up to any minute gives the match as it stood then" (lines: Lines) {
+  competition = Competition {
+    time_owed: bowling.TimeOwed { grace: 2, stoppages_count: true },
+    age_rules: [bowling.AgeRule { max_age: 13, spell: 2, day: 3 }],
+    long_break: 8,
+  }
+
+  var text = teams + "0:00 play\n"
+  var game = Scorebook.parse(text).replay(competition), moments = List<Match>()
+  for (gap, line) in lines {
+    for _ in 0..gap {
+      moments.push(game)
+      game.advance_to(game.now + 1)
+    }
+
+    time = bowling.clock_text(game.now)
+    words = act_out(edit game, line) catch _ { continue }
+    text.add("{time} {words}\n")
+  }
+
+  book = Scorebook.parse(text)
+  for then in moments + [game] {
+    expect book.replay(competition, Cutoff { day: then.day, time: then.now }) == then
+  }
+}
+
 expect Scorebook.parse(teams + "19:00 play\n9:05 over Bea") fails Problem {
   line: 8,
   message: "time goes back from 19:00 to 09:05",
