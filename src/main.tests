@@ -70,6 +70,42 @@ test "--at asks about another time" with scenarios {
   })
 }
 
+test "the heading names each break" with scenarios {
+  with_tool(() => {
+    expect run_command("rules -", input: teams).stdout.starts_with("Day 1, 00:00, before play. ")
+    expect run_command("rules -", input: teams + "9:00 stumps\n9:30 interval").stdout
+      .starts_with("Day 2, 09:30, in an interval. ")
+  })
+}
+
+test "the end of a long break is given only in a break, and while someone is resting"
+    with scenarios {
+  spell = teams + "10:00 play\n" + "10:00 over Ann\n10:00 over Bea\n".repeat(4)
+  with_tool(() => {
+    expect run_command("rules -", input: spell + "10:30 interval\n10:45 stoppage").stdout
+      .ends_with("If this break lasts until 11:10, everyone will have rested.\n")
+    for events in [spell, teams + "10:00 play\n10:00 over Ann\n10:04 interval"] {
+      expect run_command("rules -", input: events).stdout.ends_with("their team fields: Zoe\n")
+    }
+  })
+}
+
+test "the largest figures that the rules can hold cause no overflow" with scenarios {
+  largest = """
+    \{
+      "overs": \{ "innings": MAX, "per_bowler": MAX },
+      "time_owed": \{ "grace": MAX, "cap": MAX },
+      "age_rules": [\{ "max_age": 200, "spell": MAX, "day": MAX, "rest": 255 }],
+      "long_break": MAX
+    }
+    """.replace("MAX", "{Int.max_value()}")
+  with_tool(() => {
+    scenarios.write_file("rules", largest)
+    expect run_command("rules demo --at 47:59").stdout
+      .contains("May bowl: Ann Lee, Eve, Flo\nMay not bowl:\n  Bea has 505 overs of rest left")
+  })
+}
+
 test "a fault in the scorebook exits with 1" with scenarios {
   with_tool(() => {
     expect run_command("rules -", input: teams + "10:00 play\n10:00 over Bea\n10:04 wide Bea")

@@ -12,6 +12,30 @@ test "every reason is given" {
     == "Bea may not bowl: bowled in the last over; owes 3 minutes"
 }
 
+test "a limit and an unfinished over are each named" {
+  expect reasons_text([:innings_limit(1), :over_in_progress("Bea")])
+    == "has reached the limit of 1 over in an innings; has to wait for Bea to finish the over"
+  expect reasons_text([:innings_complete])
+    == "has no overs left to bowl in, as the innings is complete"
+}
+
+test "a refusal says what was wrong" {
+  cases: List<(Refusal, Text)> = [
+    (:unknown_player("Max"), "there's no player called Max"),
+    (:unknown_team("Wrens"), "there's no team called Wrens"),
+    (:already_injured("Bea"), "Bea is already injured"),
+    (:not_injured("Bea"), "Bea isn't injured"),
+    (:already_off("Bea"), "Bea is already off the field"),
+    (:already_on("Bea"), "Bea isn't off the field"),
+    (:not_playing, "a ball can't be bowled until play starts"),
+    (:already_playing, "play has already started"),
+    (:no_overs_left, "the innings has no overs left"),
+    (:overs_already_begun(2), "the innings can't be cut to less than 2 overs"),
+  ]
+
+  for (refusal, text) in cases { expect refusal.text() == text }
+}
+
 test "a return lists all that has to happen first" {
   expect Return {}.text() == "now"
   expect Return { owed: 5, time: 620, when_back: true }.text() == "10:20, once back on the field"
