@@ -66,3 +66,37 @@ test "nobody is promised an over whose bowler will be free to finish it first" {
   miss(edit game, "Bea", 2)
   expect game.earliest_return("Cat") == Return { owed: 8, over: 2, time: 620 }
 }
+
+test "an over goes back to its bowler if they're free no later than the player who is waiting" {
+  bea_owes = each(7, 8)
+  var game = start_with(spell: 5)
+  bowl_balls(edit game, "Bea", 1)
+  miss(edit game, "Cat", 7 + bea_owes)
+  miss(edit game, "Bea", bea_owes)
+  expect game.exclusions("Cat") == [:owes_time(7)]
+  expect game.earliest_return("Cat").over == if bea_owes == 7 { 2 } else { none }
+}
+
+test "a bowler who has handed on their last allowed over isn't promised another" {
+  is_daily = each(false, true)
+  var game = if is_daily {
+    start_with(spell: 5, day: 1)
+  } else {
+    start_with(spell: 5, overs: Limits { per_bowler: 1 })
+  }
+
+  bowl_balls(edit game, "Ann", 1)
+  game.record(:injured("Ann"))
+  expect game.earliest_return("Ann").over is none
+  bowl_balls(edit game, "Bea", 1)
+  game.record(:fit("Ann"))
+  expect game.earliest_return("Ann") == Return { next_day: is_daily, next_innings: not is_daily }
+}
+
+test "an injured young bowler is told if the very next over would be too late to carry on" {
+  var game = start_with(spell: 5)
+  bowl_overs(edit game, "Ann Bea Ann Bea Cat")
+  game.record(:injured("Ann"))
+  expect game.earliest_return("Ann")
+    == Return { when_fit: true, except: OverRange { first: 7, last: 7 } }
+}

@@ -27,6 +27,7 @@ data Setup {
   grace: Few?,
   cap: Some?,
   counts: (Bool, Bool, Bool),
+  is_scrappy: Bool = false,  // Overs often change hands, as their bowlers leave and come back.
 }
 
 fn Setup.competition(self) -> Competition {
@@ -281,6 +282,16 @@ fn random_events(edit rng: random.Rng, model: Model) -> List<Event> {
   able = everyone.filter(name => model.may_bowl(name))
   bowler = if able.is_empty() { anyone } else { able[rng.below(able.size)] }
   next_team = if rng.below(2) == 0 { "Hawks" } else { "Owls" }
+  if model.setup.is_scrappy and rng.below(2) == 0 {
+    leaving: Event = if rng.below(2) == 0 { :injured(bowler) } else { :off(bowler, false) }
+    return match rng.below(3) {
+      0 => [:play, :ball(bowler, :fair), leaving]
+      1 => [:play, :ball(bowler, :fair)]
+      else =>
+        model.away.keys().map(name => Event.on(name)) + model.injured.map(name => Event.fit(name))
+    }
+  }
+
   match rng.below(40) {
     0..=1 => [:off(bowler, rng.below(4) == 0)]
     2 => [:injured(bowler)]
@@ -311,6 +322,10 @@ fn play<E>(setup: Setup, seed: u64, check: fn(Match, Model) fails E) {
     game.advance_to(game.now + minutes)
     for _ in 0..minutes { model.pass_minute() }
     for event in random_events(edit rng, model) {
+      if event is :ball(name, _) and model.phase is :playing and not model.may_bowl(name) {
+        expect refusal_of(game, event) == :may_not_bowl(name, model.reasons(name))
+      }
+
       is_accepted = accepts(edit game, event)
       if event is :ball(name, _) {
         expect is_accepted == (model.phase is :playing and model.may_bowl(name))
@@ -321,6 +336,12 @@ fn play<E>(setup: Setup, seed: u64, check: fn(Match, Model) fails E) {
 
     check(game, model)
   }
+}
+
+fn refusal_of(take game: Match, event: Event) -> bowling.Refusal? {
+  var trial = game
+  trial.record(event) catch refusal { return refusal }
+  none
 }
 
 fn accepts(edit game: Match, event: Event) -> Bool {
