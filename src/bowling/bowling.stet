@@ -2,7 +2,7 @@
 
 pub module
 
-part forecast, proved, rules, wording
+part forecast, proved, proved_forecast, rules, wording
 
 import ./attendance { Absence, Activity }
 import ./competition
@@ -87,6 +87,7 @@ pub type Match {
     every j in 0..i { @players[i].name != @players[j].name }
   }
   claim every player in @players { is_within_cap(player, @competition.time_owed) }
+  claim every player in @players { is_up_to_date(player.workload, @innings) }
   claim @last_played <= @now
   claim if @phase is :playing { @last_played == @now }
   // This covers a method that's added later too.

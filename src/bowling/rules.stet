@@ -6,6 +6,15 @@ spec fn is_within_cap(player: Player, rules: TimeOwed) -> Bool {
   rules.cap is not some(cap) or player.attendance.owed <= cap
 }
 
+// Nobody is down for an over that's still to come, or has rested since the one that's being bowled.
+spec fn is_up_to_date(load: workload.Workload, overs: Innings) -> Bool {
+  now = (overs.number, overs.completed.size + 1)
+  (load.today.last() is not some(over) or (over.innings, over.number) <= now)
+    and (load.spell.last() is not some(last)
+      or (last.innings, last.number) < now
+      or ((last.innings, last.number) == now and load.missed == 0))
+}
+
 // The rules stay the same, time doesn't go back, and no over of an innings is forgotten before it
 // ends.
 spec fn keeps_past(before: Match, after: Match) -> Bool {
