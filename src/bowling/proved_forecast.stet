@@ -11,6 +11,7 @@ fn never_bowls_before_return(take start: Match, name: Text, steps: [Step], kind:
   var game = copy start
   earliest = start.earliest_return(name) catch _ { return true }
   index = start.find(name) catch _ { return true }
+  _ = game.take_step(:event(:play))  // A return that's given in a break supposes this.
   for step in steps {
     invariant index < game.players.size and game.players[index].name == name
     invariant has_same_terms(start, game, index)
@@ -27,6 +28,7 @@ fn never_bowls_before_return(take start: Match, name: Text, steps: [Step], kind:
 
   number = game.over().number
 
+  // Each way in which an over can be ruled out comes down to a reason that applies in it.
   spec player = game.players[index]
   spec load = start.players[index].workload
   spec this_over = start.over()
