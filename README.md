@@ -92,21 +92,40 @@ copy to ask "what if".
 
 ## What's proved, and what's tested
 These are proved of the library, for every competition and every order of events:
-- Nobody bowls any part of two consecutive overs in an innings.
-- A ball is accepted exactly when play is on and its bowler is named as eligible. An event or a time
-  that's refused changes nothing.
+- Nobody bowls any part of two consecutive overs in an innings. A match keeps every over of an
+  innings, through breaks and nights, until the next innings.
+- A ball is accepted exactly when play is on and its bowler is named as eligible. Any other event is
+  refused only when it makes no sense, such as `fit` for a player who isn't injured. An event or a
+  time that's refused changes nothing.
 - No ball is accepted from a player who is batting, off the field, injured or owing time, or if it
-  would start an over beyond the innings' limit or their own.
-- Time owed is whole minutes, from 0 up to the cap. No event lowers it. Waiting lowers it by exactly
-  the minutes that the competition counts, and by none while the player is off. Adding up the
-  minutes of an absence is only tested.
-- A young bowler's spell and day never go past the limits of their rule, and once a spell is broken
-  they can't bowl until its rest is over. Giving each player their rule is only tested.
-- Changing ends never resets a spell. A spell's count starts again only at stumps, in a long break,
-  or when the overs missed have reached its rest, which is at least three. Timing the break, and
-  counting the overs missed across a match, are only tested.
+  would start an over beyond the innings' limit or their own. Only `fit` ends an injury, and only
+  `on` ends an absence.
+- Each reason for an exclusion is given exactly when it applies, with the right figures, and a
+  player who has none is eligible.
+- Time owed is whole minutes, from 0 up to the cap. An absence adds up the minutes in which the
+  player's team was fielding, and coming back charges them under the competition's grace and cap.
+  No event lowers what's owed. Waiting moves the clock, and lowers it by exactly the minutes that
+  the competition counts, and by none while the player is off.
+- Each player gets the youngest age rule that covers them. A young bowler's spell and day never go
+  past its limits, and once a spell is full or broken they can't start an over until its rest is
+  over.
+- Changing ends never resets a spell. A spell's count starts again exactly at stumps, in a long
+  break, or when the complete overs missed have reached its rest, which is at least three. Every
+  spell stays on the bowler's list.
+- An earliest return is never later than it has to be. If play goes on with no new break, injury or
+  absence, the player can't bowl in an over that it rules out, or before the minutes that it gives
+  have passed. It's empty exactly when they may bowl now.
 
-The rest is only tested. That nobody is excluded without cause is checked against a slow model on
-random matches, and earliest returns by playing those matches on. The reasons that are given, the
-lists of spells, the wording, the scorebook reader and the command have example tests. Indexes and
-arithmetic that the compiler couldn't show to be safe are checked at run time.
+The claims are in src/bowling, on the functions that they're about. rules.stet defines their terms,
+and proved.stet and proved_forecast.stet follow a match over any number of steps. They cover the
+calls that return: indexes and arithmetic that the compiler couldn't show to be safe are checked at
+run time.
+
+The rest is only tested:
+- That a player may bowl once their earliest return comes, and whether one that's put off waits for
+  the next innings, the next day or both. Random matches are played on to check these.
+- The order of the eligible players and of the reasons. These, and the reasons in a refused ball,
+  are compared with a slow model on random matches, along with the time owed and the spells.
+- Which refusal any other event gets, the wording, and all of the command: reading the rules and the
+  scorebook, replaying it, `--at` and the report. These have example tests, and a replay is compared
+  with direct calls to the library on generated scorebooks.
