@@ -112,9 +112,9 @@ These are proved of the library, for every competition and every order of events
 - Changing ends never resets a spell. A spell's count starts again exactly at stumps, in a long
   break, or when the complete overs missed have reached its rest, which is at least three. Every
   spell stays on the bowler's list.
-- An earliest return is never later than it has to be. If play goes on with no new break, injury or
-  absence, the player can't bowl in an over that it rules out, or before the minutes that it gives
-  have passed. It's empty exactly when they may bowl now.
+- If this innings goes on with no new break, injury or absence, a player can't bowl in an over that
+  their earliest return rules out, or before the minutes that it gives have passed. The return is
+  empty exactly when they may bowl now.
 
 The claims are in src/bowling, on the functions that they're about. rules.stet defines their terms,
 and proved.stet and proved_forecast.stet follow a match over any number of steps. They cover the
