@@ -100,3 +100,25 @@ test "an injured young bowler is told if the very next over would be too late to
   expect game.earliest_return("Ann")
     == Return { when_fit: true, except: OverRange { first: 7, last: 7 } }
 }
+
+test "a bowler who leaves in the middle of an over isn't promised the next one" {
+  var game = start_with(spell: 5)
+  bowl_overs(edit game, "Ann Bea")
+  bowl_balls(edit game, "Ann", 1)
+  miss(edit game, "Ann", 3)
+  expect game.earliest_return("Ann").over == 5
+}
+
+test "nor any more of the innings or the day, if that over was their last" {
+  is_daily = each(false, true)
+  var game = if is_daily {
+    start_with(spell: 5, day: 1)
+  } else {
+    start_with(spell: 5, overs: Limits { per_bowler: 1 })
+  }
+
+  bowl_balls(edit game, "Ann", 1)
+  miss(edit game, "Ann", 3)
+  earliest = game.earliest_return("Ann")
+  expect (earliest.next_day, earliest.next_innings) == (is_daily, not is_daily)
+}
