@@ -418,33 +418,38 @@ fn finish_over(edit game: Match) -> Bool {
   true
 }
 
-fn check_return(start: Match, model: Model, name: Str) {
+// Whether the player may bowl in this over, once they're back and fit and have served their time.
+fn may_bowl_when_ready(game: Match, name: Str, earliest: bowling.Return) -> Bool {
+  var ready = copy game
+  if earliest.when_back { ready.record(:on(name)) }
+  if earliest.when_fit { ready.record(:fit(name)) }
+  if earliest.time is some(time) {
+    ready.advance_to(time - 1)
+    expect ready.exclusions(name).has(:owes_time(1))
+  }
+
+  ready.advance_to(game.now + earliest.owed)
+  ready.exclusions(name).is_empty()
+}
+
+// A player who is waiting may become ready in any over, so their return has to be right about each.
+fn check_return(start: Match, name: Str) {
   earliest = start.earliest_return(name)
   expect (earliest == bowling.Return {}) == start.exclusions(name).is_empty()
 
   var game = copy start
   if game.phase is not :playing { _ = accepts(edit game, :play) }
-  if earliest.when_back { game.record(:on(name)) }
-  if earliest.when_fit { game.record(:fit(name)) }
-  if earliest.time is some(time) {
-    game.advance_to(time - 1)
-    expect game.exclusions(name).has(:owes_time(1))
-  }
-
-  game.advance_to(start.now + earliest.owed)
   first = earliest.over else start.over().number
   is_waiting = earliest.owed > 0 or earliest.when_back or earliest.when_fit
   for _ in 0..spares - 1 {
     number = game.over().number
     is_excepted = earliest.except is some(range) and range.first <= number <= range.last
-    may_bowl = game.exclusions(name).is_empty()
+    may_bowl = may_bowl_when_ready(game, name, earliest)
     if earliest.next_innings or earliest.next_day or number < first or is_excepted {
       expect not may_bowl
     } else if number == first {
       expect may_bowl
-
-      // Later overs are promised to someone who may be late, unless this over is partly theirs.
-      if not is_waiting or (earliest.over is none and model.has_part_in_over(name)) { return }
+      if not is_waiting { return }
     } else {
       expect may_bowl or game.exclusions(name).has(:innings_complete)
     }
@@ -482,9 +487,7 @@ fn Model.has_part_in_over(self, name: Str) -> Bool {
 
 test "playing on reaches each earliest return, and none sooner" (setup: Setup, seed: u64) {
   play(setup, seed, (game, model) => {
-    for name in if model.fielding == "Hawks" { hawks } else { owls } {
-      check_return(game, model, name)
-    }
+    for name in if model.fielding == "Hawks" { hawks } else { owls } { check_return(game, name) }
   })
 }
 
