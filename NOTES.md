@@ -43,6 +43,8 @@ SPEC.md is a short brief. These are the readings that were chosen, and the owner
   by stumps counts on both days.
 - An earliest return gives an over and a time separately, since nobody knows how long an over will
   take. A return in a later innings or day gives neither, and what's owed or due still applies then.
+- A bowler who leaves an over unfinished is given a return for an over after the next, and is told
+  too that they may finish this one if they're ready before anyone takes it on.
 - Revised limits last for one innings, and every bowler has the same one.
 - With `--at`, later entries have to be readable and in order, but aren't checked against the rules.
   A time after stumps gives the answer for the start of the next day.

@@ -18,7 +18,7 @@ May not bowl:
   Ann Lee has 7 overs of rest left after a spell of 4.
     Earliest: over 17.
   Cat is injured; is off the field.
-    Earliest: once fit, once back on the field.
+    Earliest: over 12, once fit, once back on the field; or the rest of this over, if ready in time.
   Dee bowled in the last over.
     Earliest: over 11.
   Eve owes 9 minutes.

@@ -14,6 +14,9 @@ pub data Return {
   next_innings: Bool = false,  // The next in which their team fields.
   next_day: Bool = false,
   owed: Int = 0,
+  // They've had a part in this over, and may finish it if they're ready before anyone takes it on.
+  // The innings, day and overs that are given are then for a later over.
+  may_finish_over: Bool = false,
   // The rest are given only for a return in this innings, today.
   over: Int? = none,
   time: Int? = none,  // Minutes since midnight.
@@ -29,8 +32,15 @@ pub fn Match.earliest_return(self, name: Str) -> Return fails Refusal {
 
   player = @players[@find(name)]
   owed = player.attendance.owed_if_back(@competition.time_owed)
+  is_waiting = owed > 0 or player.attendance.is_away() or player.is_injured
   this_over = @over()
-  number = player.workload.first_rested_over(this_over, @first_open_over(name, owed))
+  var open = @first_open_over(name, owed)
+
+  // Play doesn't wait for a bowler who has left their over, and they can't have the next one.
+  may_finish_over = is_waiting and open == this_over.number and @innings.bowled_in_this_over(name)
+  if may_finish_over { open += 2 }
+
+  number = player.workload.first_rested_over(this_over, open)
   over = OverId { ..this_over, number }
 
   var earliest = Return {
@@ -41,15 +51,14 @@ pub fn Match.earliest_return(self, name: Str) -> Return fails Refusal {
       or @reached_limit(name, over) is not none,
     next_day: player.workload.reached_daily_limit(over) is not none,
     owed,
+    may_finish_over,
   }
 
   if earliest.next_innings or earliest.next_day { return earliest }
 
   if over != this_over { earliest.over = number }
   if owed > 0 { earliest.time = @now + owed }
-  if owed > 0 or earliest.when_back or earliest.when_fit {
-    earliest.except = @rest_if_late(player, number)
-  }
+  if is_waiting { earliest.except = @rest_if_late(player, number) }
 
   earliest
 }

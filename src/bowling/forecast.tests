@@ -106,7 +106,13 @@ test "a bowler who leaves in the middle of an over isn't promised the next one" 
   bowl_overs(edit game, "Ann Bea")
   bowl_balls(edit game, "Ann", 1)
   miss(edit game, "Ann", 3)
-  expect game.earliest_return("Ann").over == 5
+  expect game.earliest_return("Ann") == Return {
+    owed: 3,
+    may_finish_over: true,
+    over: 5,
+    time: 606,
+    except: OverRange { first: 7, last: 7 },
+  }
 }
 
 test "nor any more of the innings or the day, if that over was their last" {
@@ -119,6 +125,6 @@ test "nor any more of the innings or the day, if that over was their last" {
 
   bowl_balls(edit game, "Ann", 1)
   miss(edit game, "Ann", 3)
-  earliest = game.earliest_return("Ann")
-  expect (earliest.next_day, earliest.next_innings) == (is_daily, not is_daily)
+  expect game.earliest_return("Ann")
+    == Return { next_day: is_daily, next_innings: not is_daily, owed: 3, may_finish_over: true }
 }

@@ -420,6 +420,9 @@ fn finish_over(edit game: Match) -> Bool {
 
 // Whether the player may bowl in this over, once they're back and fit and have served their time.
 fn may_bowl_when_ready(game: Match, name: Str, earliest: bowling.Return) -> Bool {
+  // The innings has run out, and the interval may not work off any time.
+  if game.phase is not :playing { return game.exclusions(name).is_empty() }
+
   var ready = copy game
   if earliest.when_back { ready.record(:on(name)) }
   if earliest.when_fit { ready.record(:fit(name)) }
@@ -445,7 +448,9 @@ fn check_return(start: Match, name: Str) {
     number = game.over().number
     is_excepted = earliest.except is some(range) and range.first <= number <= range.last
     may_bowl = may_bowl_when_ready(game, name, earliest)
-    if earliest.next_innings or earliest.next_day or number < first or is_excepted {
+    if earliest.may_finish_over and number == start.over().number {
+      expect may_bowl
+    } else if earliest.next_innings or earliest.next_day or number < first or is_excepted {
       expect not may_bowl
     } else if number == first {
       expect may_bowl
@@ -471,6 +476,7 @@ fn check_put_off(start: Match, name: Str) {
   // Play on until nothing that more overs would cure is left.
   var game = copy start
   if game.phase is not :playing { _ = accepts(edit game, :play) }
+  if earliest.may_finish_over { _ = finish_over(edit game) }
   game.advance_to(start.now + earliest.owed)
   while game.exclusions(name)
       .any(reason => reason is :bowled_last_over | :resting(_) | :over_in_progress(_)) {

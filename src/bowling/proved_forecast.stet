@@ -27,6 +27,7 @@ fn never_bowls_before_return(take start: Match, name: Text, steps: [Step], kind:
   }
 
   number = game.over().number
+  if earliest.may_finish_over and number == start.over().number { return true }
 
   // Each way in which an over can be ruled out comes down to a reason that applies in it.
   spec player = game.players[index]
@@ -34,6 +35,7 @@ fn never_bowls_before_return(take start: Match, name: Text, steps: [Step], kind:
   spec this_over = start.over()
   spec holder = start.over_holder(earliest.owed)
   spec open = start.first_open_over(name, earliest.owed)
+    + if earliest.may_finish_over { 2 } else { 0 }
   spec rested = load.first_rested_over(this_over, open)
   prove earliest.owed == owed_on_return(start.players[index], start.competition.time_owed)
   prove if holder is some(other) and other != name { is_shut_out(start, index) }

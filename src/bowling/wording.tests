@@ -43,6 +43,8 @@ test "a return lists all that has to happen first" {
     == "over 7, not before 10:20, but not in overs 9 to 11"
   expect Return { when_fit: true, except: OverRange { first: 4, last: 4 } }.text()
     == "once fit, but not in over 4"
+  expect Return { when_fit: true, over: 7, may_finish_over: true }.text()
+    == "over 7, once fit; or the rest of this over, if ready in time"
   expect Return { next_day: true, owed: 2 }.text() == "tomorrow, after working off 2 minutes"
   expect Return { next_innings: true, next_day: true }.text()
     == "their team's next innings in the field, not before tomorrow"
