@@ -128,3 +128,13 @@ test "nor any more of the innings or the day, if that over was their last" {
   expect game.earliest_return("Ann")
     == Return { next_day: is_daily, next_innings: not is_daily, owed: 3, may_finish_over: true }
 }
+
+test "a rest that the night will end doesn't put a return off to the next innings" {
+  var game = start_with(spell: 2, day: 2, overs: Limits { innings: 6 })
+  bowl_overs(edit game, "Ann Bea Ann Bea")
+  expect game.earliest_return("Ann") == Return { next_day: true }
+
+  game.record(:stumps)
+  game.record(:play)
+  bowl_overs(edit game, "Ann")
+}
