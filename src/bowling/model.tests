@@ -473,11 +473,12 @@ fn check_put_off(start: Match, name: Str) {
   next_innings.record(:new_innings(team_of(name)))
   expect earliest.next_day == next_innings.exclusions(name).any(reason => reason is :daily_limit(_))
 
-  // Play on until nothing that more overs would cure is left.
+  // Play on, tomorrow if it comes to that, until nothing that more overs would cure is left.
   var game = copy start
+  if earliest.next_day { game.record(:stumps) }
   if game.phase is not :playing { _ = accepts(edit game, :play) }
   if earliest.may_finish_over { _ = finish_over(edit game) }
-  game.advance_to(start.now + earliest.owed)
+  game.advance_to(game.now + earliest.owed)
   while game.exclusions(name)
       .any(reason => reason is :bowled_last_over | :resting(_) | :over_in_progress(_)) {
     if not finish_over(edit game) { break }

@@ -58,6 +58,20 @@ fn never_bowls_before_return(take start: Match, name: Text, steps: [Step], kind:
   not (is_ruled_out and game.take_step(:event(:ball(name, kind))))
 }
 
+// A player who has to wait for tomorrow is told to wait for the next innings too only if that's
+// still so in the morning. From then on, the proof above shows that they can't bowl in this one.
+fn never_loses_tomorrows_overs(take start: Match, name: Text) -> Bool {
+  claim result
+
+  var game = start
+  tonight = game.earliest_return(name) catch _ { return true }
+  if not (tonight.next_day and tonight.next_innings) { return true }
+
+  game.record(:stumps) catch _ { return false }
+  morning = game.earliest_return(name) catch _ { return false }
+  morning.next_innings
+}
+
 // Time may pass, anyone else may bowl, and the player may come back or get fit. Other steps are
 // skipped, since a return supposes that there's no new break, injury or absence.
 fn Match.play_on(edit self, step: Step, index: Size) {
