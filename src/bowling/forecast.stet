@@ -40,7 +40,9 @@ pub fn Match.earliest_return(self, name: Str) -> Return fails Refusal {
   may_finish_over = is_waiting and open == this_over.number and @innings.bowled_in_this_over(name)
   if may_finish_over { open += 2 }
 
-  number = player.workload.first_rested_over(this_over, open)
+  // A player who has to wait for tomorrow has no rest to serve, since the night ends it.
+  next_day = player.workload.reached_daily_limit(OverId { ..this_over, number: open }) is not none
+  number = if next_day { open } else { player.workload.first_rested_over(this_over, open) }
   over = OverId { ..this_over, number }
 
   var earliest = Return {
@@ -49,7 +51,7 @@ pub fn Match.earliest_return(self, name: Str) -> Return fails Refusal {
     next_innings: player.team != @fielding
       or not @has_over(number)
       or @reached_limit(name, over) is not none,
-    next_day: player.workload.reached_daily_limit(over) is not none,
+    next_day,
     owed,
     may_finish_over,
   }

@@ -36,7 +36,7 @@ fn never_bowls_before_return(take start: Match, name: Text, steps: [Step], kind:
   spec holder = start.over_holder(earliest.owed)
   spec open = start.first_open_over(name, earliest.owed)
     + if earliest.may_finish_over { 2 } else { 0 }
-  spec rested = load.first_rested_over(this_over, open)
+  spec rested = if earliest.next_day { open } else { load.first_rested_over(this_over, open) }
   prove earliest.owed == owed_on_return(start.players[index], start.competition.time_owed)
   prove if holder is some(other) and other != name { is_shut_out(start, index) }
   prove if is_shut_out(game, index) { not game.may_bowl(player) }
