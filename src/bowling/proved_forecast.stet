@@ -72,8 +72,8 @@ fn never_loses_tomorrows_overs(take start: Match, name: Text) -> Bool {
   morning.next_innings
 }
 
-// Time may pass, anyone else may bowl, and the player may come back or get fit. Other steps are
-// skipped, since a return supposes that there's no new break, injury or absence.
+// Time may pass, anyone else may bowl, and anyone may come back or get fit. Other steps are
+// skipped, since a return supposes that there's no new break, injury, absence or limit.
 fn Match.play_on(edit self, step: Step, index: Size) {
   proved require index < @players.size and @phase is :playing
 
@@ -89,8 +89,8 @@ fn Match.play_on(edit self, step: Step, index: Size) {
   match step {
     :wait_until(time) => @advance_to(time) catch _ {}
     :event(:ball(bowler, kind)) if bowler != name => @record(:ball(bowler, kind)) catch _ {}
-    :event(:on(_)) => @record(:on(name)) catch _ {}
-    :event(:fit(_)) => @record(:fit(name)) catch _ {}
+    :event(:on(player)) => @record(:on(player)) catch _ {}
+    :event(:fit(player)) => @record(:fit(player)) catch _ {}
     else => {}
   }
 }
