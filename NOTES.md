@@ -9,6 +9,18 @@ SPEC.md is a short brief. These are the readings that were chosen, and the owner
   by without them the spell is over, and its rest is due in full. Some competitions allow it.
 - **Do the age rules cover slow bowlers?** They cover everyone who is given an age. Enter a player
   whom the competition exempts as an adult.
+- **Is time owed if the rules don't mention it?** Yes, every minute, with no grace and no cap. The
+  other choice is to owe nothing, which would let a player bowl early if the rule was forgotten.
+- **In a break that works nothing off, should a return give a time of day?** It does, as if play
+  resumed now, and the report doesn't say so. A player who owes 20 minutes is told 12:20 at the start
+  of a 12:00 lunch, and 00:20 after stumps. It could say "after working off 20 minutes" instead.
+- **When does an innings end if its last over is entered with `over`?** At that entry's time. If
+  that's when the over began, the interval is a few minutes too long, so it can end a young bowler's
+  rest early, and an absent fielder owes too little. The interval could wait for `innings` instead.
+- **Can a shortened innings give some bowlers one over more than others?** No. If 23 overs allow
+  three bowlers five and the rest four, the scorer has to enter 5 and keep count.
+- **Does each absence get its own grace?** Yes, so two of 8 minutes in a row are free under a grace
+  of 8. Some competitions add them up.
 
 ## Rules that must always hold
 1. Nobody bowls any part of two consecutive overs in an innings.
@@ -19,8 +31,9 @@ SPEC.md is a short brief. These are the readings that were chosen, and the owner
 5. Changing ends never resets a young bowler's spell.
 6. The players who are named as eligible are exactly those whose ball would be accepted, and an
    entry that's refused changes nothing.
-7. If play goes on with no new break, injury or absence, a player may bowl at the earliest return
-   that they were given, and no sooner.
+7. If play goes on with no new break, injury, absence or limit, a player may bowl at the earliest
+   return that they were given, and no sooner. If its time comes during an over that another bowler
+   has to finish, they wait for that.
 
 ## Other rules
 - Any part of an over, even one wide, counts as a whole over toward every limit.
@@ -32,7 +45,8 @@ SPEC.md is a short brief. These are the readings that were chosen, and the owner
   play, interval or stoppage.
 - A break that counts does so for the minutes in which the player is marked as on.
 - Time owed and absences carry over to later innings and days.
-- An interval begins by itself when an innings ends.
+- An interval begins by itself when an innings ends during play. If one ends in a stoppage, that
+  goes on until `play` or `interval`.
 - A spell goes on until the bowler has missed three complete overs in a row, since a change of ends
   takes two. So no rest is shorter than three overs, whatever the competition's figure.
 - A spell and its rest carry on into the next innings, and overs by either team count as rest. An
@@ -43,6 +57,7 @@ SPEC.md is a short brief. These are the readings that were chosen, and the owner
   by stumps counts on both days.
 - An earliest return gives an over and a time separately, since nobody knows how long an over will
   take. A return in a later innings or day gives neither, and what's owed or due still applies then.
+  Rest never puts a return for tomorrow off to the next innings, since the night ends it.
 - A bowler who leaves an over unfinished is given a return for an over after the next, and is told
   too that they may finish this one if they're ready before anyone takes it on.
 - Revised limits last for one innings, and every bowler has the same one.

@@ -33,7 +33,8 @@ The scorebook may be `-`, for standard input. The exit code is 1 for a fault in 
 as a ball that wasn't allowed, 2 for a bad option, file or rule, and 3 if the output was lost.
 
 ### The competition's rules
-These are JSON, as in demo/juniors.json. A rule that's left out doesn't apply.
+These are JSON, as in demo/juniors.json. A rule that's left out doesn't apply, except that time is
+owed even with no `time_owed`. If the competition has no such rule, set `time_owed.cap` to 0.
 
 | Field | Meaning |
 |-|-|
@@ -112,9 +113,11 @@ These are proved of the library, for every competition and every order of events
 - Changing ends never resets a spell. A spell's count starts again exactly at stumps, in a long
   break, or when the complete overs missed have reached its rest, which is at least three. Every
   spell stays on the bowler's list.
-- If this innings goes on with no new break, injury or absence, a player can't bowl in an over that
-  their earliest return rules out, or before the minutes that it gives have passed. The return is
-  empty exactly when they may bowl now.
+- If this innings goes on with no new break, injury, absence or limit, a player can't next bowl in
+  an over that their earliest return rules out, or before the minutes that it gives have passed.
+  The return is empty exactly when they may bowl now.
+- A player who is told to wait for both tomorrow and the next innings is still told the next innings
+  once stumps are called.
 
 The claims are in src/bowling, on the functions that they're about. rules.stet defines their terms,
 and proved.stet and proved_forecast.stet follow a match over any number of steps. They cover the
@@ -122,8 +125,9 @@ calls that return: indexes and arithmetic that the compiler couldn't show to be 
 run time.
 
 The rest is only tested:
-- That a player may bowl once their earliest return comes, and whether one that's put off waits for
-  the next innings, the next day or both. Random matches are played on to check these.
+- That a player may bowl once their earliest return comes, whether a bowler who has left an over may
+  still finish it, and that a return which is put off names all that it waits for: the next innings,
+  the next day or both. Random matches are played on to check these.
 - The order of the eligible players and of the reasons. These, and the reasons in a refused ball,
   are compared with a slow model on random matches, along with the time owed and the spells.
 - Which refusal any other event gets, the wording, and all of the command: reading the rules and the
