@@ -12,8 +12,8 @@ SPEC.md is a short brief. These are the readings that were chosen, and the owner
 - **Is time owed if the rules don't mention it?** Yes, every minute, with no grace and no cap. The
   other choice is to owe nothing, which would let a player bowl early if the rule was forgotten.
 - **In a break that works nothing off, should a return give a time of day?** It does, as if play
-  resumed now, and the report doesn't say so. A player who owes 20 minutes is told 12:20 at the start
-  of a 12:00 lunch, and 00:20 after stumps. It could say "after working off 20 minutes" instead.
+  resumed now, and the report doesn't say so. A player who owes 20 minutes is told 12:20 as a 12:00
+  lunch begins, and 00:20 after stumps. It could say "after working off 20 minutes" instead.
 - **When does an innings end if its last over is entered with `over`?** At that entry's time. If
   that's when the over began, the interval is a few minutes too long, so it can end a young bowler's
   rest early, and an absent fielder owes too little. The interval could wait for `innings` instead.

@@ -6,8 +6,8 @@ part of bowling
 pub data OverRange { first: Int, last: Int }
 
 // All that has to happen before a player may bowl. It supposes that play goes on from now, with no
-// new break, injury, absence or limit, and that a player who is off or injured is ready at once.
-// Nothing is set for a player who may bowl now.
+// new break, injury, absence or limit, and that a player who is off or injured may be ready at any
+// moment. Nothing is set for a player who may bowl now.
 pub data Return {
   when_back: Bool = false,
   when_fit: Bool = false,
