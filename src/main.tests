@@ -90,6 +90,115 @@ test "the end of a long break is given only in a break, and while someone is res
   })
 }
 
+const four_hawks = """
+  team Hawks
+  player 13 Ann
+  player adult Bea
+  player adult Cat
+  player adult Dee
+  team Owls
+  player adult Zoe
+
+  """
+const only_stoppages_count = `{"time_owed": {"grace": 8, "stoppages_count": true}}`
+
+// Cat is off for 20 minutes, and has worked off one of them when lunch begins.
+const until_lunch =
+  "11:38 play\n11:39 off Cat\n11:40 over Ann\n11:55 over Bea\n11:59 on Cat\n12:00 interval\n"
+
+fn run_four_hawks(competition: Str, events: Str, options: Str = "") -> CommandResult {
+  scenarios.write_file("rules", competition)
+  run_command("rules - {options}", input: four_hawks + events)
+}
+
+// The report after an over each from Ann and Bea, while Cat owes time.
+fn cat_waits(moment: Str, owes: Str, earliest: Str) -> CommandResult {
+  stdout = """
+    {moment}. Hawks have bowled 2.0 overs of innings 1.
+
+    May bowl: Ann, Dee
+    May not bowl:
+      Bea bowled in the last over.
+        Earliest: over 4.
+      Cat owes {owes}.
+        Earliest: {earliest}.
+    Not until their team fields: Zoe
+
+    """
+  CommandResult { stdout }
+}
+
+test "a lunch that works nothing off gives no time of day until play resumes" with scenarios {
+  with_tool(() => {
+    expect run_four_hawks(only_stoppages_count, until_lunch)
+      == cat_waits("Day 1, 12:00, in an interval", "19 minutes", "after working off 19 minutes")
+    expect run_four_hawks(only_stoppages_count, until_lunch + "12:40 play")
+      == cat_waits("Day 1, 12:40, in play", "19 minutes", "12:59")
+  })
+}
+
+test "there's no time of day before play, whatever else counts" with scenarios {
+  all_count =
+    `{"time_owed": {"batting_counts": true, "stoppages_count": true, "intervals_count": true}}`
+  events = "17:38 play\n17:39 off Cat\n17:40 over Ann\n17:55 over Bea\n18:00 on Cat\n18:00 stumps"
+  with_tool(() => {
+    expect run_four_hawks(all_count, events, "--at 10:30 --day 2")
+      == cat_waits("Day 2, 10:30, before play", "21 minutes", "after working off 21 minutes")
+  })
+}
+
+test "a break that changes its kind goes by what it is at the time asked about" with scenarios {
+  only_intervals_count = `{"time_owed": {"intervals_count": true}}`
+  with_tool(() => {
+    expect run_four_hawks(only_stoppages_count, until_lunch + "12:40 stoppage", "--at 12:45")
+      == cat_waits("Day 1, 12:45, in a stoppage", "14 minutes", "12:59")
+    expect run_four_hawks(only_intervals_count, until_lunch + "12:18 stoppage", "--at 12:30")
+      == cat_waits("Day 1, 12:30, in a stoppage", "1 minute", "after working off 1 minute")
+    expect run_four_hawks(only_intervals_count, until_lunch + "12:18 stoppage", "--at 12:10")
+      == cat_waits("Day 1, 12:10, in an interval", "9 minutes", "12:19")
+  })
+}
+
+test "a player who is off at lunch is given the minutes that they'd owe if back" with scenarios {
+  events = "11:40 play\n11:40 over Ann\n11:44 over Bea\n11:48 off Bea\n12:00 interval"
+  stdout = """
+    Day 1, 12:25, in an interval. Hawks have bowled 2.0 overs of innings 1.
+
+    May bowl: Ann, Cat, Dee
+    May not bowl:
+      Bea bowled in the last over; is off the field, and would owe 12 minutes if back now.
+        Earliest: over 4, once back on the field, after working off 12 minutes.
+    Not until their team fields: Zoe
+
+    """
+
+  with_tool(() => {
+    expect run_four_hawks(only_stoppages_count, events, "--at 12:25") == CommandResult { stdout }
+  })
+}
+
+test "a return with no time of day has its overs as if play resumed now" with scenarios {
+  juniors = `{"age_rules": [{"max_age": 13, "spell": 4, "day": 8}], "long_break": 40}`
+  events = "10:00 play\n10:00 over Ann\n10:04 over Bea\n10:08 ball Ann\n"
+    + "10:09 off Ann\n10:12 on Ann\n10:12 stoppage"
+  stdout = """
+    Day 1, 10:12, in a stoppage. Hawks have bowled 2.1 overs of innings 1.
+
+    May bowl: Cat, Dee
+    May not bowl:
+      Ann owes 3 minutes.
+        Earliest: over 5, after working off 3 minutes, but not in over 7; or the rest of this over, if ready in time.
+      Bea bowled in the last over.
+        Earliest: over 4.
+    Not until their team fields: Zoe
+
+    """
+
+  with_tool(() => {
+    expect run_four_hawks(juniors, events) == CommandResult { stdout }
+  })
+}
+
 test "the largest figures that the rules can hold cause no overflow" with scenarios {
   largest = """
     \{

@@ -1,4 +1,4 @@
-import ./bowling { AgeRule, Competition, Limits, Match, OverRange, Return }
+import ./bowling { AgeRule, Competition, Event, Limits, Match, OverRange, Return }
 import ./helpers { bowl_balls, bowl_overs, miss, start, wait }
 
 fn start_with(spell: Int, day: Int = 10, overs: Limits = Limits {}) -> Match {
@@ -137,4 +137,17 @@ test "a rest that the night will end doesn't put a return off to the next inning
   game.record(:stumps)
   game.record(:play)
   bowl_overs(edit game, "Ann")
+}
+
+test "a break that works nothing off gives the minutes owed, and no time of day" {
+  pause = each(Event.interval, Event.stoppage, Event.stumps)
+  var game = start_with(spell: 5)
+  miss(edit game, "Cat", 20)
+  wait(edit game, 1)
+  game.record(pause)
+  expect game.earliest_return("Cat") == Return { owed: 19 }
+
+  wait(edit game, 40)
+  game.record(:play)
+  expect game.earliest_return("Cat") == Return { owed: 19, time: game.now + 19 }
 }
