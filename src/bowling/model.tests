@@ -488,6 +488,19 @@ fn check_put_off(start: Match, name: Str) {
     .any(reason => reason is :batting | :innings_complete | :innings_limit(_))
 }
 
+// A return for today gives a time of day just when a minute on the field would work one off.
+fn check_time(game: Match, model: Model, name: Str) {
+  earliest = game.earliest_return(name)
+  if earliest.next_innings or earliest.next_day { return }
+
+  var later = copy model
+  if later.away.has(name) { later.record(:on(name)) }
+  owed = later.owed(name)
+  later.pass_minute()
+  expect earliest.owed == owed
+  expect earliest.time == if later.owed(name) < owed { game.now + owed } else { none }
+}
+
 fn Model.has_part_in_over(self, name: Str) -> Bool {
   @balls.any(ball => (ball.bowler, ball.innings, ball.over) == (name, @innings, @over()))
 }
@@ -501,5 +514,11 @@ test "playing on reaches each earliest return, and none sooner" (setup: Setup, s
 test "a return is put off only for the innings or the day that it needs" (setup: Setup, seed: u64) {
   play(setup, seed, (game, _) => {
     for name in hawks + owls { check_put_off(game, name) }
+  })
+}
+
+test "a time of day is given only while time is being worked off" (setup: Setup, seed: u64) {
+  play(setup, seed, (game, model) => {
+    for name in hawks + owls { check_time(game, model, name) }
   })
 }

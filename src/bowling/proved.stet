@@ -75,7 +75,7 @@ fn never_bowls_until_back(
   not game.take_step(:event(:ball(name, kind)))
 }
 
-// Nobody bowls until the clock has run for as long as their earliest return said that they owed.
+// Nobody bowls until as many minutes have counted as their earliest return said that they owed.
 fn never_bowls_before_serving(
   take start: Match,
   name: Text,
@@ -84,19 +84,78 @@ fn never_bowls_before_serving(
 ) -> Bool {
   claim result
 
-  var game = start, waited = 0
+  var game = start, counted = 0
   earliest = game.earliest_return(name) catch _ { return true }
+  index = game.find(name) catch _ { return true }
   for step in steps {
-    invariant every player in game.players {
-      player.name != name
-        or owed_on_return(player, game.competition.time_owed) >= earliest.owed - waited
-    }
+    invariant index < game.players.size and game.players[index].name == name
+    invariant owed_on_return(game.players[index], game.competition.time_owed)
+      >= earliest.owed - counted
 
-    since = game.now
-    if game.take_step(step) and step is :wait_until(time) { waited += time - since }
+    counted += game.minutes_counted(step, index)
+    _ = game.take_step(step)
   }
 
-  not (waited < earliest.owed and game.take_step(:event(:ball(name, kind))))
+  not (counted < earliest.owed and game.take_step(:event(:ball(name, kind))))
+}
+
+// If they're back now and don't go off again, they owe nothing once those minutes have counted.
+fn never_owes_after_serving(take start: Match, name: Text, steps: [Step]) -> Bool {
+  claim result
+
+  var game = start, counted = 0
+  earliest = game.earliest_return(name) catch _ { return true }
+  index = game.find(name) catch _ { return true }
+  _ = game.take_step(:event(:on(name)))
+  for step in steps {
+    invariant index < game.players.size and game.players[index].name == name
+    invariant is_on_and_owes(game.players[index], earliest.owed - counted)
+
+    if step is :event(:off(player, _)) and player == name { continue }
+    counted += game.minutes_counted(step, index)
+    _ = game.take_step(step)
+  }
+
+  game.players[index].attendance.owed == max(earliest.owed - counted, 0)
+}
+
+// A player who is given a time of day has worked off all that they owe at that very minute, if
+// they're on the field from now on and no new break begins. The present break may go on for any
+// time, and play may resume at any moment.
+fn never_misses_a_time_given(take start: Match, name: Text, steps: [Step]) -> Bool {
+  claim result
+
+  var game = copy start
+  earliest = start.earliest_return(name) catch _ { return true }
+  index = start.find(name) catch _ { return true }
+  time = earliest.time else return true
+  _ = game.take_step(:event(:on(name)))
+  for step in steps {
+    invariant index < game.players.size and game.players[index].name == name
+    invariant game.players[index].team == game.fielding == start.fielding
+    invariant game.counts_time(game.fielding)
+    invariant is_on_and_owes(game.players[index], time - game.now)
+
+    if step is :event(:off(player, _)) and player == name { continue }
+    phase = game.phase
+    _ = game.take_step(step)
+    is_new_break = game.phase != phase and game.phase is not :playing
+    if is_new_break or game.fielding != start.fielding { return true }
+  }
+
+  game.players[index].attendance.owed == max(time - game.now, 0)
+}
+
+// The minutes that this step would count toward what the player owes.
+fn Match.minutes_counted(self, step: Step, index: Size) -> Int {
+  :wait_until(time) = step else return 0
+  player = @players[index]
+  counts = player.attendance.absence is none and @counts_time(player.team)
+  if counts { max(time - @now, 0) } else { 0 }
+}
+
+spec fn is_on_and_owes(player: Player, minutes: Int) -> Bool {
+  player.attendance.absence is none and player.attendance.owed == max(minutes, 0)
 }
 
 // A bowler who is back within three overs, at either end, is in the same spell, unless the day has

@@ -144,18 +144,27 @@ spec fn is_counted(event: Event, over: OverId, before: Player, after: Player) ->
     and (not is_bowler or (after.workload.spell.has(over) and after.workload.today.has(over)))
 }
 
-// Waiting until `time` works off a minute for each one that the competition counts, and no others.
-// It adds the minutes of fielding to an absence, and ends a spell only in a long break.
-spec fn Match.is_fair_wait(self, time: Int, before: Player, after: Player) -> Bool {
+// Whether the competition counts the present minute for this team's players. It isn't a spec
+// function only because proved.stet adds such minutes up.
+fn Match.counts_time(self, team: Str) -> Bool {
   rules = @competition.time_owed
-  counts = match @phase {
-    :playing => before.team == @fielding or rules.batting_counts
+  match @phase {
+    :playing => team == @fielding or rules.batting_counts
     :stoppage => rules.stoppages_count
     :interval => rules.intervals_count
     :before_play => false
   }
+}
 
-  served = if counts and before.attendance.absence is none { time - @now } else { 0 }
+// Waiting until `time` works off a minute for each one that the competition counts, and no others.
+// It adds the minutes of fielding to an absence, and ends a spell only in a long break.
+spec fn Match.is_fair_wait(self, time: Int, before: Player, after: Player) -> Bool {
+  served = if @counts_time(before.team) and before.attendance.absence is none {
+    time - @now
+  } else {
+    0
+  }
+
   is_long_break = @phase is not :playing
     and @competition.long_break is some(length)
     and time - @last_played >= length
