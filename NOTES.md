@@ -11,9 +11,6 @@ SPEC.md is a short brief. These are the readings that were chosen, and the owner
   whom the competition exempts as an adult.
 - **Is time owed if the rules don't mention it?** Yes, every minute, with no grace and no cap. The
   other choice is to owe nothing, which would let a player bowl early if the rule was forgotten.
-- **In a break that works nothing off, should a return give a time of day?** It does, as if play
-  resumed now, and the report doesn't say so. A player who owes 20 minutes is told 12:20 as a 12:00
-  lunch begins, and 00:20 after stumps. It could say "after working off 20 minutes" instead.
 - **When does an innings end if its last over is entered with `over`?** At that entry's time. If
   that's when the over began, the interval is a few minutes too long, so it can end a young bowler's
   rest early, and an absent fielder owes too little. The interval could wait for `innings` instead.
@@ -34,6 +31,11 @@ SPEC.md is a short brief. These are the readings that were chosen, and the owner
 7. If play goes on with no new break, injury, absence or limit, a player may bowl at the earliest
    return that they were given, and no sooner. If its time comes during an over that another bowler
    has to finish, they wait for that.
+8. A player who is given a time of day has worked off all that they owe at that very minute, if
+   they're on the field from now on and no new break begins. That's so whether the present break
+   goes on, or play resumes at any moment.
+9. A player who is told to work off some minutes can't bowl until that many have counted. They
+   then owe nothing, unless more time off the field has added to it.
 
 ## Other rules
 - Any part of an over, even one wide, counts as a whole over toward every limit.

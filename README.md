@@ -29,6 +29,13 @@ If this break lasts until 11:20, everyone will have rested.
 
 The answer is for the next ball, at the time of the last entry. In a break, it's as if play resumed
 then. `--at 11:20` asks about another time, earlier or later, and `--day 2` with it names the day.
+
+In a break that works nothing off, nobody knows when a player will be free, so their return has no
+time of day, and says "after working off 19 minutes" instead. That's an interval or a stoppage that
+the competition doesn't count, going by which it is at the time asked about, and always the time
+before a day's first `play`, `interval` or `stoppage`. For a player who is off, a return's time or
+minutes are as if they were back now.
+
 The scorebook may be `-`, for standard input. The exit code is 1 for a fault in the scorebook, such
 as a ball that wasn't allowed, 2 for a bad option, file or rule, and 3 if the output was lost.
 
@@ -89,7 +96,8 @@ fn main() {
 ```
 
 `record` and `advance_to` fail with a `Refusal` that says why. A `Match` is a value, so record on a
-copy to ask "what if".
+copy to ask "what if". In a break that works nothing off, a `Return` has the minutes in `owed`, and
+its `time` is none.
 
 ## What's proved, and what's tested
 These are proved of the library, for every competition and every order of events:
@@ -114,8 +122,13 @@ These are proved of the library, for every competition and every order of events
   break, or when the complete overs missed have reached its rest, which is at least three. Every
   spell stays on the bowler's list.
 - If this innings goes on with no new break, injury, absence or limit, a player can't next bowl in
-  an over that their earliest return rules out, or before the minutes that it gives have passed.
-  The return is empty exactly when they may bowl now.
+  an over that their earliest return rules out. The return is empty exactly when they may bowl now.
+- A player can't bowl until the minutes in their return have counted. If they're back now and don't
+  go off again, they then owe nothing.
+- A return has a time of day exactly when it's for this innings and today, the player owes time, and
+  play is on or the break counts. If they're on the field from now on, their team is still the one
+  to field and no new break begins, they work off the last of it at that very minute, whether the
+  break goes on or play resumes.
 - A player who is told to wait for both tomorrow and the next innings is still told the next innings
   once stumps are called.
 

@@ -49,7 +49,7 @@ pub fn Attendance.pass_time(edit self, minutes: Minutes, activity: Activity, rul
   }
 }
 
-fn works_off(activity: Activity, rules: TimeOwed) -> Bool {
+pub fn works_off(activity: Activity, rules: TimeOwed) -> Bool {
   match activity {
     :fielding => true
     :batting => rules.batting_counts

@@ -19,7 +19,9 @@ pub data Return {
   may_finish_over: Bool = false,
   // The rest are given only for a return in this innings, today.
   over: Int? = none,
-  time: Int? = none,  // Minutes since midnight.
+  // Minutes since midnight. It's none in a break that works nothing off, since nobody knows when
+  // play will resume.
+  time: Int? = none,
   // A young bowler who comes back too late to carry on their spell has to rest for these overs.
   except: OverRange? = none,
 }
@@ -59,7 +61,7 @@ pub fn Match.earliest_return(self, name: Str) -> Return fails Refusal {
   if earliest.next_innings or earliest.next_day { return earliest }
 
   if over != this_over { earliest.over = number }
-  if owed > 0 { earliest.time = @now + owed }
+  if owed > 0 and @is_working_off() { earliest.time = @now + owed }
   if is_waiting { earliest.except = @rest_if_late(player, number) }
 
   earliest
@@ -76,6 +78,11 @@ pub fn Match.long_break_time(self) -> Time? {
 
   if @phase is :playing { return none }
   Time.of(try @last_played.checked_add(try @competition.long_break))
+}
+
+// Whether the fielding team's players are working off time owed at present.
+fn Match.is_working_off(self) -> Bool {
+  attendance.works_off(activity_in(@phase, is_fielding: true), @competition.time_owed)
 }
 
 // The first over that isn't another bowler's to finish, and doesn't follow one of this player's.

@@ -426,7 +426,8 @@ fn may_bowl_when_ready(game: Match, name: Str, earliest: bowling.Return) -> Bool
   var ready = copy game
   if earliest.when_back { ready.record(:on(name)) }
   if earliest.when_fit { ready.record(:fit(name)) }
-  if earliest.time is some(time) {
+  if earliest.owed > 0 and not earliest.next_innings and not earliest.next_day {
+    time = earliest.time else (game.now + earliest.owed)
     ready.advance_to(time - 1)
     expect ready.exclusions(name).has(:owes_time(1))
   }

@@ -312,7 +312,7 @@ spec fn Match.agrees_with_now(self, player: Player, earliest: Return) -> Bool {
     and earliest.when_fit == player.is_injured
     and earliest.owed == owed
     and (not earliest.may_finish_over or @innings.current.bowlers.has(player.name))
-    and if is_today and owed > 0 {
+    and if is_today and owed > 0 and @counts_time(player.team) {
       earliest.time is some(time) and time == @now + owed
     } else {
       earliest.time is none
