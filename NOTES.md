@@ -1,23 +1,7 @@
 # Notes
 
 ## Open questions
-SPEC.md is a short brief. These are the readings that were chosen, and the owner may want others.
-- **What if the scorebook shows a ball that wasn't allowed?** It's refused, with the reasons, and
-  the replay stops there. SPEC.md says that nobody bowls consecutive overs, so a breach can't be
-  recorded and carried on from.
-- **May a young bowler come back early to use up a short spell?** No. Once three overs have gone
-  by without them the spell is over, and its rest is due in full. Some competitions allow it.
-- **Do the age rules cover slow bowlers?** They cover everyone who is given an age. Enter a player
-  whom the competition exempts as an adult.
-- **Is time owed if the rules don't mention it?** Yes, every minute, with no grace and no cap. The
-  other choice is to owe nothing, which would let a player bowl early if the rule was forgotten.
-- **When does an innings end if its last over is entered with `over`?** At that entry's time. If
-  that's when the over began, the interval is a few minutes too long, so it can end a young bowler's
-  rest early, and an absent fielder owes too little. The interval could wait for `innings` instead.
-- **Can a shortened innings give some bowlers one over more than others?** No. If 23 overs allow
-  three bowlers five and the rest four, the scorer has to enter 5 and keep count.
-- **Does each absence get its own grace?** Yes, so two of 8 minutes in a row are free under a grace
-  of 8. Some competitions add them up.
+There are none.
 
 ## Rules that must always hold
 1. Nobody bowls any part of two consecutive overs in an innings.
@@ -38,6 +22,7 @@ SPEC.md is a short brief. These are the readings that were chosen, and the owner
    then owe nothing, unless more time off the field has added to it.
 
 ## Other rules
+- A ball that wasn't allowed is refused, with the reasons, and the replay stops there.
 - Any part of an over, even one wide, counts as a whole over toward every limit.
 - A bowler has to finish their over. Someone else may take it on only while that bowler is
   excluded, and then it's theirs to finish.
@@ -45,12 +30,19 @@ SPEC.md is a short brief. These are the readings that were chosen, and the owner
 - An absence costs the playing minutes for which the player's team was fielding. Nothing is worked
   off during an absence, even an excused one, or between stumps and the next day's first event of
   play, interval or stoppage.
+- Each absence gets its own grace, so two of 8 minutes in a row are free under a grace of 8.
+- Time is owed even if the rules don't mention it: every minute, with no grace and no cap.
 - A break that counts does so for the minutes in which the player is marked as on.
 - Time owed and absences carry over to later innings and days.
 - An interval begins by itself when an innings ends during play. If one ends in a stoppage, that
   goes on until `play` or `interval`.
+- An innings whose last over is entered with `over` ends at that entry's time.
+- The age rules cover everyone who is given an age, slow bowlers too. A player whom the competition
+  exempts is entered as an adult.
 - A spell goes on until the bowler has missed three complete overs in a row, since a change of ends
   takes two. So no rest is shorter than three overs, whatever the competition's figure.
+- A young bowler can't come back early to use up a short spell. Once it's over, its rest is due in
+  full.
 - A spell and its rest carry on into the next innings, and overs by either team count as rest. An
   over that's left unfinished doesn't.
 - Intervals and stoppages with no play between them are one break. The night always ends a spell

@@ -66,7 +66,7 @@ such as `14:05`, and then one of these events. Play that runs past midnight goes
 | `off NAME`, `off-excused NAME`, `on NAME` | A player leaves the field or comes back. An absence that the umpires excuse costs nothing |
 | `injured NAME`, `fit NAME` | A player can't bowl, or can again |
 | `interval`, `stoppage` | A scheduled break, or an unscheduled one such as for rain |
-| `limits INNINGS BOWLER` | Revised limits on this innings' overs. Each is a number or `none` |
+| `limits INNINGS BOWLER` | Revised limits on this innings' overs. Each is a number or `none`. Every bowler has the same limit, so a shortened innings can't give some of them one over more than the others |
 | `innings TEAM` | The innings ends, and TEAM will field in the next, which starts with `play` |
 | `stumps` | The day ends, and the times that follow are the next day's |
 
