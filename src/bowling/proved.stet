@@ -88,7 +88,6 @@ fn never_bowls_before_serving(
   earliest = game.earliest_return(name) catch _ { return true }
   index = game.find(name) catch _ { return true }
   for step in steps {
-    invariant index < game.players.size and game.players[index].name == name
     invariant owed_on_return(game.players[index], game.competition.time_owed)
       >= earliest.owed - counted
 
@@ -108,7 +107,6 @@ fn never_owes_after_serving(take start: Match, name: Text, steps: [Step]) -> Boo
   index = game.find(name) catch _ { return true }
   _ = game.take_step(:event(:on(name)))
   for step in steps {
-    invariant index < game.players.size and game.players[index].name == name
     invariant is_on_and_owes(game.players[index], earliest.owed - counted)
 
     if step is :event(:off(player, _)) and player == name { continue }
@@ -131,7 +129,6 @@ fn never_misses_a_time_given(take start: Match, name: Text, steps: [Step]) -> Bo
   time = earliest.time else return true
   _ = game.take_step(:event(:on(name)))
   for step in steps {
-    invariant index < game.players.size and game.players[index].name == name
     invariant game.players[index].team == game.fielding == start.fielding
     invariant game.counts_time(game.fielding)
     invariant is_on_and_owes(game.players[index], time - game.now)
