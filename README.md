@@ -3,7 +3,7 @@
 Replays a cricket match's overs, absences and interruptions to say which players may bowl. It
 explains each exclusion and gives each player's earliest return, allowing for limits on overs, time
 owed for leaving the field, and young bowlers' rest. It's a library, in src/bowling, with a small
-command. NOTES.md has the finer rules and the open questions.
+command. NOTES.md has the finer rules.
 
 ## The command
 
@@ -34,7 +34,7 @@ In a break that works nothing off, nobody knows when a player will be free, so t
 time of day, and says "after working off 19 minutes" instead. That's an interval or a stoppage that
 the competition doesn't count, going by which it is at the time asked about, and always the time
 before a day's first `play`, `interval` or `stoppage`. For a player who is off, a return's time or
-minutes are as if they were back now.
+minutes are as if they were back now. A return's overs are always as if play resumed now.
 
 The scorebook may be `-`, for standard input. The exit code is 1 for a fault in the scorebook, such
 as a ball that wasn't allowed, 2 for a bad option, file or rule, and 3 if the output was lost.
