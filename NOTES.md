@@ -1,7 +1,11 @@
 # Notes
 
 ## Open questions
-There are none.
+- Should a plan stop at 47:59, the last time that a match's clock can show? At a slow pace it can
+  run past that, and those balls couldn't be entered at their times. For now it goes on, since the
+  clock's end isn't a rule of the game.
+- Should a competition's rules be able to give places? For now only `limits` in the scorebook does,
+  and the rules file refuses them as it did before.
 
 ## Rules that must always hold
 1. Nobody bowls any part of two consecutive overs in an innings.
@@ -14,12 +18,17 @@ There are none.
    entry that's refused changes nothing.
 7. If play goes on with no new break, injury, absence or limit, a player may bowl at the earliest
    return that they were given, and no sooner. If its time comes during an over that another bowler
-   has to finish, they wait for that.
+   has to finish, they wait for that. If it needs an extra over, a place has to be still free.
 8. A player who is given a time of day has worked off all that they owe at that very minute, if
    they're on the field from now on and no new break begins. That's so whether the present break
    goes on, or play resumes at any moment.
 9. A player who is told to work off some minutes can't bowl until that many have counted. They
    then owe nothing, unless more time off the field has added to it.
+10. Nobody starts an over past the plain limit without a free place, or ever starts a second one
+    past it.
+11. Bowled at its pace, every ball of a plan is accepted.
+12. No order of a plan's bowlers covers more overs than it does, and a bowler is safe exactly when
+    starting with them covers as many. A search that would be too long is refused, never guessed.
 
 ## Other rules
 - A ball that wasn't allowed is refused, with the reasons, and the replay stops there.
@@ -54,6 +63,15 @@ There are none.
   Rest never puts a return for tomorrow off to the next innings, since the night ends it.
 - A bowler who leaves an over unfinished is given a return for an over after the next, and is told
   too that they may finish this one if they're ready before anyone takes it on.
-- Revised limits last for one innings, and every bowler has the same one.
+- Revised limits last for one innings, and so do their places. Each revision replaces the last, and
+  who holds a place is worked out afresh from the overs bowled.
+- A bowler who is several overs past the plain limit holds one place. If the limits give no places,
+  nobody holds one, and everyone's limit is the plain one.
+- Places without a bowler's limit make a line unreadable, so that's a fault even after `--at`'s time.
+- A return for tomorrow in this innings says too if it needs an extra over. A player who may bowl now
+  has no return, even if their over would take a place.
+- Places that are held by bowlers whom a plan leaves out still count. A bowler who isn't named, and
+  has to finish the present over, bowls no other and isn't listed under "Overs bowled".
+- Whoever takes on an unfinished over in a plan does so now, so they have to be eligible now.
 - With `--at`, later entries have to be readable and in order, but aren't checked against the rules.
   A time after stumps gives the answer for the start of the next day.
