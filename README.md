@@ -66,9 +66,14 @@ such as `14:05`, and then one of these events. Play that runs past midnight goes
 | `off NAME`, `off-excused NAME`, `on NAME` | A player leaves the field or comes back. An absence that the umpires excuse costs nothing |
 | `injured NAME`, `fit NAME` | A player can't bowl, or can again |
 | `interval`, `stoppage` | A scheduled break, or an unscheduled one such as for rain |
-| `limits INNINGS BOWLER` | Revised limits on this innings' overs. Each is a number or `none`. Every bowler has the same limit, so a shortened innings can't give some of them one over more than the others |
+| `limits INNINGS BOWLER PLACES` | Revised limits on this innings' overs. The first two are each a number or `none`. PLACES is how many bowlers may have one over more than BOWLER, and is 0 if left out |
 | `innings TEAM` | The innings ends, and TEAM will field in the next, which starts with `play` |
 | `stumps` | The day ends, and the times that follow are the next day's |
+
+After `limits 23 4 3`, anyone who has bowled any part of a fifth over holds one of the three places,
+even from before the revision, and even if there are too few. A bowler's limit is 5 if they hold a
+place or one is free, and otherwise 4. A return in this innings that needs a free place ends "if an
+extra over is left".
 
 ## The library
 Add it to your project with `stet add PATH/src/bowling cricket/bowling`, where PATH is this folder.

@@ -199,6 +199,31 @@ test "a return with no time of day has its overs as if play resumed now" with sc
   })
 }
 
+const twenty_overs = `{"overs": {"innings": 20, "per_bowler": 4}}`
+
+test "a bowler's limit depends on whether they got a place" with scenarios {
+  events = "14:00 play\n14:00 over Ann\n14:04 over Bea\n14:08 over Ann\n14:12 over Bea\n"
+    + "14:16 over Ann\n14:20 over Cat\n14:24 stoppage\n15:30 limits 9 2 1\n15:30 play"
+  stdout = """
+    Day 1, 15:30, in play. Hawks have bowled 6.0 overs of innings 1.
+
+    May bowl: Dee
+    May not bowl:
+      Ann has reached the limit of 3 overs in an innings.
+        Earliest: their team's next innings in the field.
+      Bea has reached the limit of 2 overs in an innings.
+        Earliest: their team's next innings in the field.
+      Cat bowled in the last over.
+        Earliest: over 8.
+    Not until their team fields: Zoe
+
+    """
+
+  with_tool(() => {
+    expect run_four_hawks(twenty_overs, events) == CommandResult { stdout }
+  })
+}
+
 test "the largest figures that the rules can hold cause no overflow" with scenarios {
   largest = """
     \{
@@ -234,6 +259,9 @@ test "a missing file or a bad rule exits with 2" with scenarios {
     scenarios.write_file("rules", `{"age_rule": []}`)
     expect run_command("rules demo")
       == failure(2, "in the rules: line 1: age_rule isn't allowed here. Did you mean age_rules?")
+    scenarios.write_file("rules", `{"overs": {"per_bowler": 4, "places": 1}}`)
+    expect run_command("rules demo")
+      == failure(2, "in the rules: \"overs\": line 1: the name at column 29 isn't allowed here")
     rule = `{"max_age": 13, "spell": 5, "day": 10}`
     scenarios.write_file("rules", `{"age_rules": [` + "{rule}, {rule}" + `]}`)
     expect run_command("rules demo")

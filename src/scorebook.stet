@@ -116,8 +116,9 @@ fn parse_event(words: [Str]) -> Event {
     ["off-excused", ..] => :off(parse_name(words[1..]), true)
     ["on", ..] => :on(parse_name(words[1..]))
     ["innings", ..] => :new_innings(parse_name(words[1..]))
-    ["limits", innings, per_bowler] =>
-      :new_limits(Limits { innings: parse_limit(innings), per_bowler: parse_limit(per_bowler) })
+    ["limits", innings, per_bowler] => :new_limits(parse_limits(innings, per_bowler, "0"))
+    ["limits", innings, per_bowler, places] =>
+      :new_limits(parse_limits(innings, per_bowler, places))
     ["play"] => :play
     ["interval"] => :interval
     ["stoppage"] => :stoppage
@@ -125,6 +126,17 @@ fn parse_event(words: [Str]) -> Event {
     [] => fail mistake("expected an event after the time")
     else => fail mistake("\"{words.join(" ")}\" isn't an event")
   }
+}
+
+fn parse_limits(innings_word: Str, per_bowler_word: Str, places_word: Str) -> Limits {
+  innings = parse_limit(innings_word)
+  per_bowler = parse_limit(per_bowler_word)
+  places = places_word.parse_digits(10) else fail mistake("the places are a number from 0 up")
+  if places > 0 and per_bowler is none {
+    fail mistake("places for an extra over need a limit for each bowler")
+  }
+
+  Limits { innings, per_bowler, places }
 }
 
 fn parse_limit(word: Str) -> OverLimit? {

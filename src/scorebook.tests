@@ -28,6 +28,8 @@ test "each word stands for its event" {
     ("innings Night Owls", :new_innings("Night Owls")),
     ("limits 15 none", :new_limits(Limits { innings: 15 })),
     ("limits none 3", :new_limits(Limits { per_bowler: 3 })),
+    ("limits 23 4 3", :new_limits(Limits { innings: 23, per_bowler: 4, places: 3 })),
+    ("limits 23 none 0", :new_limits(Limits { innings: 23 })),
     ("play", :play),
     ("interval", :interval),
     ("stoppage", :stoppage),
@@ -181,6 +183,9 @@ test "a problem names its line" {
     ("10:00", "line 7: expected an event after the time"),
     ("10:00 play on", "line 7: \"play on\" isn't an event"),
     ("10:00 limits 0 4", "line 7: a limit is a number of overs from 1 up, or none"),
+    ("10:00 limits 23 4 none", "line 7: the places are a number from 0 up"),
+    ("10:00 limits 23 4 -1", "line 7: the places are a number from 0 up"),
+    ("10:00 limits 23 none 3", "line 7: places for an extra over need a limit for each bowler"),
     ("10:00 play\nplayer 9 Max", "line 8: teams and players come before the first event"),
     ("10:00 play\n09:59 over Bea", "line 8: time goes back from 10:00 to 09:59"),
     (

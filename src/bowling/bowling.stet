@@ -12,6 +12,7 @@ import ./workload
 
 pub type Minutes = competition.Minutes
 pub type OverLimit = competition.OverLimit
+pub type Places = competition.Places
 pub type Competition = competition.Competition
 pub type Limits = competition.Limits
 pub type TimeOwed = competition.TimeOwed
@@ -306,6 +307,16 @@ pub fn Match.spells(self, name: Str) -> List<Spell> fails Refusal {
   @players[@find(name)].workload.spells()
 }
 
+// The places for an extra over that nobody holds yet. It's none if the limits give no places.
+pub fn Match.extra_overs_left(self) -> Int? {
+  claim (result is none) == (@limits.places == 0)
+  claim if result is some(left) { left == max(@limits.places - @places_held(), 0) }
+
+  if @limits.places == 0 { return none }
+  plain = try @limits.per_bowler
+  max(@limits.places - @players.count(player => @innings.overs_by(player.name) > plain), 0)
+}
+
 fn Match.find(self, name: Str) -> Size {
   @players.find_where(player => player.name == name) else fail Refusal.unknown_player(name)
 }
@@ -376,9 +387,19 @@ fn Match.own_exclusions(self, player: Player) -> List<Exclusion> {
 
 // The limit stops a bowler from starting another over, and not from finishing this one.
 fn Match.reached_limit(self, name: Str, over: OverId) -> Int? {
-  limit = try @limits.per_bowler
+  plain = try @limits.per_bowler
   is_finishing = over == @over() and @innings.bowled_in_this_over(name)
-  if is_finishing or @innings.overs_by(name) < limit { none } else { limit }
+  overs = @innings.overs_by(name)
+  if is_finishing or overs < plain { return none }
+
+  limit = if @has_extra_over(name) { plain + 1 } else { plain }
+  if overs < limit { none } else { limit }
+}
+
+// Whether the player holds a place or one is free, which adds an over to their limit.
+fn Match.has_extra_over(self, name: Str) -> Bool {
+  plain = @limits.per_bowler else return false
+  @extra_overs_left() is some(left) and (left > 0 or @innings.overs_by(name) > plain)
 }
 
 fn Match.bowl(edit self, index: Size, delivery: Delivery) {

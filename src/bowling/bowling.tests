@@ -90,6 +90,41 @@ test "a bowler who is past a revised limit may finish the over, and no more" {
   bowl_overs(edit game, "Yan Zoe Yan")
 }
 
+test "each place gives one bowler one over more" {
+  var game = start(Competition {})
+  expect game.extra_overs_left() is none
+  game.record(:new_limits(Limits { per_bowler: 1, places: 2 }))
+  bowl_overs(edit game, "Bea Cat Dee Bea Eve")
+  expect game.extra_overs_left() == 1
+  expect game.exclusions("Bea") == [:innings_limit(2)]
+  expect game.eligible() == ["Ann", "Cat", "Dee"]
+
+  // One wide takes the last place, and its bowler may still finish the over.
+  game.record(:ball("Cat", :wide))
+  expect game.extra_overs_left() == 0
+  expect game.exclusions("Dee") == [:innings_limit(1), :over_in_progress("Cat")]
+  game.record(:injured("Cat"))
+  expect game.eligible() == ["Ann"]
+  game.record(:fit("Cat"))
+  expect game.eligible() == ["Cat"]
+
+  game.record(:new_innings("Hawks"))
+  expect game.extra_overs_left() is none
+}
+
+test "overs from before a revision hold places, even if there are too few" {
+  var game = start(Competition {})
+  bowl_overs(edit game, "Bea Cat Bea Cat Bea Dee Eve")
+  places = each(0, 1, 2, 3)
+  game.record(:new_limits(Limits { per_bowler: 1, places }))
+  expect game.extra_overs_left() == [none, 0, 0, 1][places]
+  for name in ["Bea", "Cat"] {
+    expect game.exclusions(name) == [:innings_limit(if places == 0 { 1 } else { 2 })]
+  }
+
+  expect game.exclusions("Dee") == if places == 3 { [] } else { [:innings_limit(1)] }
+}
+
 test "an innings can be cut to the overs that have begun, and no further" {
   var game = start(Competition {})
   bowl_overs(edit game, "Bea")

@@ -3,10 +3,16 @@
 import json { Json }
 
 pub type OverLimit = Int where it >= 1
+pub type Places = Int where it >= 0
 pub type Minutes = Int where it >= 0
 
-// A limit that's none doesn't apply.
-pub data Limits { innings: OverLimit? = none, per_bowler: OverLimit? = none }
+// A limit that's none doesn't apply. Each place lets one bowler have one over more than
+// `per_bowler`.
+pub data Limits { innings: OverLimit? = none, per_bowler: OverLimit? = none, places: Places = 0 }
+  where places == 0 or per_bowler is not none
+
+// Places come with a shortened innings, so a competition's file doesn't have them.
+pub Limits is Json { skip places }
 
 // The wait that's owed for leaving the field. Time spent fielding always works it off.
 pub data TimeOwed {

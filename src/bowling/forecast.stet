@@ -17,6 +17,8 @@ pub data Return {
   // They've had a part in this over, and may finish it if they're ready before anyone takes it on.
   // The innings, day and overs that are given are then for a later over.
   may_finish_over: Bool = false,
+  // They're at the plain limit, so the return holds only while a place for an extra over is free.
+  needs_place: Bool = false,
   // The rest are given only for a return in this innings, today.
   over: Int? = none,
   // Minutes since midnight. It's none in a break that works nothing off, since nobody knows when
@@ -58,7 +60,11 @@ pub fn Match.earliest_return(self, name: Str) -> Return fails Refusal {
     may_finish_over,
   }
 
-  if earliest.next_innings or earliest.next_day { return earliest }
+  if earliest.next_innings { return earliest }
+
+  is_later = is_waiting or next_day or over != this_over
+  earliest.needs_place = is_later and @limits.per_bowler == @innings.overs_by(name)
+  if earliest.next_day { return earliest }
 
   if over != this_over { earliest.over = number }
   if owed > 0 and @is_working_off() { earliest.time = @now + owed }

@@ -151,3 +151,24 @@ test "a break that works nothing off gives the minutes owed, and no time of day"
   game.record(:play)
   expect game.earliest_return("Cat") == Return { owed: 19, time: game.now + 19 }
 }
+
+test "a return in this innings says if it needs a free place" {
+  var game = start_with(spell: 5, day: 1, overs: Limits { per_bowler: 1, places: 1 })
+  bowl_overs(edit game, "Ann Cat Dee Bea")
+  game.record(:injured("Dee"))
+  expect game.earliest_return("Ann") == Return { next_day: true, needs_place: true }
+  expect game.earliest_return("Bea") == Return { over: 6, needs_place: true }
+  expect game.earliest_return("Cat") == Return {}
+  expect game.earliest_return("Dee") == Return { when_fit: true, needs_place: true }
+
+  // An over that a bowler has left counts, though they need no place to finish it.
+  bowl_balls(edit game, "Eve", 1)
+  game.record(:injured("Eve"))
+  expect game.earliest_return("Eve")
+    == Return { when_fit: true, over: 7, may_finish_over: true, needs_place: true }
+
+  bowl_balls(edit game, "Cat", 1)
+  for name in ["Bea", "Cat"] {
+    expect game.earliest_return(name) == Return { next_innings: name == "Bea" }
+  }
+}

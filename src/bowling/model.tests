@@ -28,6 +28,7 @@ data Setup {
   cap: Some?,
   counts: (Bool, Bool, Bool),
   is_scrappy: Bool = false,  // Overs often change hands, as their bowlers leave and come back.
+  places: Few? = none,       // The limits are often revised to give this many.
 }
 
 fn Setup.competition(self) -> Competition {
@@ -136,6 +137,23 @@ fn Model.is_resting(self, name: Str) -> Bool {
   if missed < 3 { overs >= @setup.spell } else { missed < overs * (@setup.rest else 0) }
 }
 
+// The overs of this innings that the bowler has had any part in.
+fn Model.overs_by(self, name: Str) -> Int {
+  own = @balls.filter(ball => ball.bowler == name and ball.innings == @innings)
+  Set.of(own.map(ball => ball.over)).size
+}
+
+fn Model.holders(self) -> List<Text> {
+  plain = @limits.per_bowler else return []
+  (hawks + owls).filter(name => @limits.places > 0 and @overs_by(name) > plain)
+}
+
+fn Model.limit_of(self, name: Str) -> Int? {
+  plain = try @limits.per_bowler
+  holders = @holders()
+  if holders.has(name) or holders.size < @limits.places { plain + 1 } else { plain }
+}
+
 fn Model.is_able(self, name: Str) -> Bool {
   own = @balls.filter(ball => ball.bowler == name)
   this_innings = own.filter(ball => ball.innings == @innings)
@@ -143,7 +161,7 @@ fn Model.is_able(self, name: Str) -> Bool {
   if @away.has(name) or @injured.has(name) or @owed(name) > 0 { return false }
   if this_innings.any(ball => ball.over == @over() - 1) { return false }
   if this_innings.any(ball => ball.over == @over()) { return true }
-  if @limits.per_bowler is some(limit) and @other_overs(this_innings) >= limit { return false }
+  if @limit_of(name) is some(limit) and @other_overs(this_innings) >= limit { return false }
 
   not young.has(name)
     or (@other_overs(own.filter(ball => ball.day == @day)) < @setup.day and not @is_resting(name))
@@ -198,7 +216,7 @@ fn Model.reasons(self, name: Str) -> List<Exclusion> {
   if is_fielding and @is_complete() { reasons.push(:innings_complete) }
   if is_fielding and not @is_complete() {
     if this_innings.any(ball => ball.over == @over() - 1) { reasons.push(:bowled_last_over) }
-    if @limits.per_bowler is some(limit)
+    if @limit_of(name) is some(limit)
         and @other_overs(this_innings) >= limit
         and not @has_part_in_over(name) {
       reasons.push(:innings_limit(limit))
@@ -292,6 +310,10 @@ fn random_events(edit rng: random.Rng, model: Model) -> List<Event> {
     }
   }
 
+  if model.setup.places is some(places) and rng.below(8) == 0 {
+    return [:new_limits(Limits { ..model.limits, per_bowler: 1 + rng.below(2), places })]
+  }
+
   match rng.below(40) {
     0..=1 => [:off(bowler, rng.below(4) == 0)]
     2 => [:injured(bowler)]
@@ -364,6 +386,9 @@ test "the reasons, the spells and the state of play are the model's" (setup: Set
     expect (game.day, game.phase, game.fielding) == (model.day, model.phase, model.fielding)
     expect game.over() == OverId { innings: model.innings, number: model.over() }
     expect game.balls_in_over() == model.fair_balls % 6
+    places = model.limits.places
+    expect game.extra_overs_left()
+      == if places == 0 { none } else { max(places - model.holders().size, 0) }
     expect game.eligible().filter(name => (hawks + owls).has(name))
       == (hawks + owls).filter(name => model.may_bowl(name))
     for name in hawks + owls {
@@ -436,10 +461,16 @@ fn may_bowl_when_ready(game: Match, name: Str, earliest: bowling.Return) -> Bool
   ready.exclusions(name).is_empty()
 }
 
+fn has_lost_place(game: Match, earliest: bowling.Return) -> Bool {
+  earliest.needs_place and game.extra_overs_left() == 0
+}
+
 // A player who is waiting may become ready in any over, so their return has to be right about each.
 fn check_return(start: Match, name: Str) {
   earliest = start.earliest_return(name)
   expect (earliest == bowling.Return {}) == start.exclusions(name).is_empty()
+
+  expect not has_lost_place(start, earliest)
 
   var game = copy start
   if game.phase is not :playing { _ = accepts(edit game, :play) }
@@ -452,6 +483,8 @@ fn check_return(start: Match, name: Str) {
     if earliest.may_finish_over and number == start.over().number {
       expect may_bowl
     } else if earliest.next_innings or earliest.next_day or number < first or is_excepted {
+      expect not may_bowl
+    } else if has_lost_place(game, earliest) {
       expect not may_bowl
     } else if number == first {
       expect may_bowl
@@ -485,7 +518,7 @@ fn check_put_off(start: Match, name: Str) {
     if not finish_over(edit game) { break }
   }
 
-  expect earliest.next_innings == game.exclusions(name)
+  expect (earliest.next_innings or has_lost_place(game, earliest)) == game.exclusions(name)
     .any(reason => reason is :batting | :innings_complete | :innings_limit(_))
 }
 

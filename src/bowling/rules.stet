@@ -59,7 +59,29 @@ spec fn Match.is_free_to_bowl(self, player: Player) -> Bool {
     and not player.is_injured
     and (@innings.completed.last() is not some(last) or not last.bowlers.has(player.name))
     and (@limits.innings is not some(limit) or @innings.completed.size < limit)
-    and (@limits.per_bowler is not some(limit) or is_finishing or overs_before < limit)
+    and (@limits.per_bowler is not some(plain)
+      or is_finishing
+      or overs_before < plain
+      or (overs_before == plain and @places_held() < @limits.places))
+}
+
+// The overs of this innings in which the player has had any part.
+spec fn overs_bowled(overs: Innings, name: Str) -> Int {
+  overs.completed.count(over => over.bowlers.has(name))
+    + if overs.current.bowlers.has(name) { 1 } else { 0 }
+}
+
+// Everyone who is past the plain limit holds a place, even if there are too few.
+spec fn Match.places_held(self) -> Int {
+  plain = @limits.per_bowler else return 0
+  @players.count(player => overs_bowled(@innings, player.name) > plain)
+}
+
+// A bowler's limit is one more than the plain one if they hold a place, or one is free.
+spec fn Match.is_own_limit(self, name: Str, limit: Int) -> Bool {
+  plain = @limits.per_bowler else return false
+  holds_place = @limits.places > 0 and overs_bowled(@innings, name) > plain
+  limit == if holds_place or @places_held() < @limits.places { plain + 1 } else { plain }
 }
 
 // Nothing but another bowler's unfinished over stands in this player's way.
@@ -113,7 +135,7 @@ spec fn Match.is_reason(self, player: Player, reason: Exclusion) -> Bool {
     :bowled_last_over =>
       is_in_innings and @innings.completed.last() is some(last) and last.bowlers.has(player.name)
     :innings_limit(limit) => is_in_innings
-      and @limits.per_bowler == limit
+      and @is_own_limit(player.name, limit)
       and @innings.completed.count(over => over.bowlers.has(player.name)) >= limit
       and not @innings.current.bowlers.has(player.name)
     :daily_limit(limit) => @is_done_for_day(player) and load.rule?.day == limit
@@ -312,6 +334,11 @@ spec fn Match.agrees_with_now(self, player: Player, earliest: Return) -> Bool {
     and earliest.when_fit == player.is_injured
     and earliest.owed == owed
     and (not earliest.may_finish_over or @innings.current.bowlers.has(player.name))
+    and earliest.needs_place
+      == (not @may_bowl(player)
+        and not earliest.next_innings
+        and @limits.per_bowler is some(plain)
+        and overs_bowled(@innings, player.name) >= plain)
     and if is_today and owed > 0 and @counts_time(player.team) {
       earliest.time is some(time) and time == @now + owed
     } else {

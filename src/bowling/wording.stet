@@ -46,6 +46,7 @@ pub Return is Shown {
     if @when_back { parts.push("once back on the field") }
     if @time is none and @owed > 0 { parts.push("after working off {minutes_text(@owed)}") }
     if @except is some(range) { parts.push("but not in {range_text(range)}") }
+    if @needs_place { parts.push("if an extra over is left") }
     text = if parts.is_empty() { "now" } else { parts.join(", ") }
     if @may_finish_over { "{text}; or the rest of this over, if ready in time" } else { text }
   }

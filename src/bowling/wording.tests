@@ -45,6 +45,9 @@ test "a return lists all that has to happen first" {
     == "once fit, but not in over 4"
   expect Return { when_fit: true, over: 7, may_finish_over: true }.text()
     == "over 7, once fit; or the rest of this over, if ready in time"
+  expect Return { when_fit: true, over: 7, may_finish_over: true, needs_place: true }.text()
+    == "over 7, once fit, if an extra over is left; or the rest of this over, if ready in time"
+  expect Return { next_day: true, needs_place: true }.text() == "tomorrow, if an extra over is left"
   expect Return { next_day: true, owed: 2 }.text() == "tomorrow, after working off 2 minutes"
   expect Return { next_innings: true, next_day: true }.text()
     == "their team's next innings in the field, not before tomorrow"
