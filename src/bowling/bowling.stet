@@ -72,6 +72,15 @@ pub type Refusal =
   | overs_already_begun(Int)
   | may_not_bowl(player: Text, reasons: List<Exclusion>)
 
+// The overs that a player has bowled, and their limits. Any part of an over counts as a whole one.
+pub data Figures {
+  innings: Int,
+  innings_limit: i128?,  // With an extra over, the largest limit doesn't fit in an Int.
+  day: Int,
+  spell: Int,  // This is 0 once the spell's rest is over.
+  rule: AgeRule?,
+}
+
 pub type Match {
   competition: Competition,
   teams: [Text; 2],
@@ -272,6 +281,11 @@ pub fn Match.balls_in_over(self) -> Int { @innings.balls }
 // The players of both teams.
 pub fn Match.names(self) -> List<Text> { @players.map(player => player.name) }
 
+// The players of the fielding team, in order.
+pub fn Match.fielders(self) -> List<Text> {
+  @players.filter(player => player.team == @fielding).map(player => player.name)
+}
+
 // Those who may bowl the next ball, in team order. In a break, that's if play resumed now.
 pub fn Match.eligible(self) -> List<Text> {
   claim every name: Text {
@@ -305,6 +319,22 @@ pub fn Match.spells(self, name: Str) -> List<Spell> fails Refusal {
   }
 
   @players[@find(name)].workload.spells()
+}
+
+pub fn Match.figures(self, name: Str) -> Figures fails Refusal {
+  claim succeeds == @players.any(player => player.name == name)
+  claim every player in @players {
+    if player.name == name { succeeds and @are_figures_of(player, result) }
+  }
+
+  load = @players[@find(name)].workload
+  Figures {
+    innings: @innings.overs_by(name),
+    innings_limit: @limits.per_bowler.map(plain => i128(plain) + i128(Int(@has_extra_over(name)))),
+    day: load.today.size,
+    spell: load.spell.size,
+    rule: load.rule,
+  }
 }
 
 // The places for an extra over that nobody holds yet. It's none if the limits give no places.

@@ -125,6 +125,26 @@ test "overs from before a revision hold places, even if there are too few" {
   expect game.exclusions("Dee") == if places == 3 { [] } else { [:innings_limit(1)] }
 }
 
+test "a player's figures count part of an over, and a spell until its rest is over" {
+  rule = AgeRule { max_age: 13, spell: 2, day: 8 }
+  var game = start(Competition { age_rules: [rule] })
+  bowl_overs(edit game, "Ann Bea")
+  game.record(:new_innings("Hawks"))
+  game.record(:play)
+  bowl_balls(edit game, "Ann", 1)
+  expect game.figures("Ann") == Figures { innings: 1, innings_limit: none, day: 2, spell: 2, rule }
+
+  game.record(:new_limits(Limits { per_bowler: Int.max_value(), places: 1 }))
+  expect game.figures("Ann").innings_limit == i128(Int.max_value()) + 1
+
+  bowl_balls(edit game, "Ann", 5)
+  bowl_overs(edit game, "Bea Cat Bea")
+  expect game.figures("Ann").spell == 2
+  bowl_overs(edit game, "Cat")
+  expect game.figures("Ann").spell == 0
+  expect game.figures("Max") fails :unknown_player("Max")
+}
+
 test "an innings can be cut to the overs that have begun, and no further" {
   var game = start(Competition {})
   bowl_overs(edit game, "Bea")

@@ -398,6 +398,27 @@ test "the reasons, the spells and the state of play are the model's" (setup: Set
   })
 }
 
+test "the figures are the model's" (setup: Setup, seed: u64) {
+  play(setup, seed, (game, model) => {
+    fielders = if model.fielding == "Hawks" { hawks } else { owls }
+    expect game.fielders() == team(model.fielding, fielders).members.map(member => member.name)
+    for name in fielders {
+      figures = game.figures(name)
+      expect figures.innings == model.overs_by(name)
+      expect figures.innings_limit == model.limit_of(name).map(limit => i128(limit))
+      expect (figures.rule is not none) == young.has(name)
+
+      today = model.balls.filter(ball => ball.bowler == name and ball.day == model.day)
+      expect figures.day == Set.of(today.map(ball => (ball.innings, ball.over))).size
+      if young.has(name) {
+        is_in_spell =
+          today.last()?.long_breaks == model.long_breaks and model.rest(name).overs_left > 0
+        expect figures.spell == if is_in_spell { model.rest(name).spell_overs } else { 0 }
+      }
+    }
+  })
+}
+
 // A comparison says nothing about a reason that the random matches never reach.
 test "the random matches reach every reason" {
   setup = Setup {

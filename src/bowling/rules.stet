@@ -84,6 +84,17 @@ spec fn Match.is_own_limit(self, name: Str, limit: Int) -> Bool {
   limit == if holds_place or @places_held() < @limits.places { plain + 1 } else { plain }
 }
 
+spec fn Match.are_figures_of(self, player: Player, figures: Figures) -> Bool {
+  load = player.workload
+  figures.innings == overs_bowled(@innings, player.name)
+    and (figures.day, figures.spell, figures.rule) == (load.today.size, load.spell.size, load.rule)
+    and if figures.innings_limit is some(limit) {
+      @is_own_limit(player.name, limit)
+    } else {
+      @limits.per_bowler is none
+    }
+}
+
 // Nothing but another bowler's unfinished over stands in this player's way.
 spec fn Match.is_able(self, player: Player) -> Bool {
   @is_free_to_bowl(player) and not @is_done_for_day(player) and not @is_resting(player)
