@@ -5,7 +5,7 @@ import ./innings { OverId }
 
 // A bowler who stays at one end misses one over between theirs, and one who changes ends misses
 // two. So a spell is broken only by missing a third.
-const overs_to_break_spell = 3
+pub const overs_to_break_spell = 3
 
 pub data Spell { overs: List<OverId> }
 
