@@ -1,0 +1,182 @@
+// Finds the longest run of overs that some bowlers can bowl between them. It tries every order,
+// apart from those that it has tried in another form, or in which too few overs are left to bowl.
+
+import ./allowance { Allowance }
+
+// A bowler's allowance after the present over, which may have begun, if they bowl it and if they
+// don't. The first is none if they may not bowl it.
+pub data Candidate { if_bowling: Allowance?, if_missing: Allowance, takes_place: Bool = false }
+
+// Bowlers are given by their index. `safe` is all who can start a longest run, and `order` is the
+// longest run that takes the lowest index that it can in each over.
+pub data Run { safe: List<Int>, order: List<Int> }
+
+pub data OutOfSteps {}
+
+// An index into a search's states.
+type Id = u32
+
+// An allowance, as the states that it leads to.
+data State { bowled: Id?, missed: Id, takes_place: Bool }
+
+// What a bowler in some state could do in some number of overs, if others bowled the rest.
+data Outlook {
+  most: u16,
+  most_without_place: u16,
+  alike: Id,  // The first state that could bowl in just the same patterns.
+}
+
+// The bowlers' states, the free places, and the overs that are still to be covered.
+data Position { bowlers: List<Id>, places: Int, overs: Int }
+
+type Search {
+  states: List<State> = [],
+  outlooks: List<List<Outlook>> = [],  // By the number of overs, and then by state.
+  answers: Map<Position, Bool> = Map(),
+  steps_left: Int,
+}
+
+// A run has at most `overs`. A step is a look at one bowler's state, for one over.
+pub fn longest_run(candidates: [Candidate], places: Int, overs: u16, max_steps: Int) -> Run
+    fails OutOfSteps {
+  var search = Search { steps_left: max_steps }
+  var position = Position { bowlers: search.add_states(candidates, overs), places, overs }
+  search.add_outlooks(overs)
+  while not search.can_cover(position) { position.overs -= 1 }
+
+  everyone = List.filled_by(candidates.size, index => index)
+  safe = everyone.filter(index => search.is_safe(position, index))
+  var order = List<Int>()
+  while position.overs > 0 {
+    index = everyone.find_where(each => search.is_safe(position, each))
+      else panic("the overs can be covered")
+    order.push(index)
+    position = search.after(position, index) else panic("the bowler is safe")
+  }
+
+  Run { safe, order }
+}
+
+fn Search.spend(edit self, steps: Size) {
+  if steps > @steps_left { fail OutOfSteps {} }
+  @steps_left -= steps
+}
+
+// Lists every state that the candidates can reach, and returns those that they start in.
+fn Search.add_states(edit self, candidates: [Candidate], overs: Int) -> List<Id> {
+  var found = Found { overs }
+  starts = candidates.map(each => found.state(each.if_bowling, each.if_missing, each.takes_place))
+  while @states.size < found.allowances.size {
+    @spend(overs)  // This pays for the state's outlooks, before they take any memory.
+    next = found.allowances[@states.size]
+    @states.push(found.state(next.after_bowling(), next.after_missing(), next.takes_place()))
+  }
+
+  for _ in starts { @spend(overs) }
+  @states.extend(starts)
+  List.filled_by(starts.size, index => u32(found.allowances.size + index))
+}
+
+type Found { overs: Int, allowances: List<Allowance> = [], ids: Map<Allowance, Id> = Map() }
+
+fn Found.state(edit self, bowled: Allowance?, missed: Allowance, takes_place: Bool) -> State {
+  State { bowled: bowled.map(each => @id(each)), missed: @id(missed), takes_place }
+}
+
+fn Found.id(edit self, given: Allowance) -> Id {
+  key = given.within(@overs)
+  id = @ids.get_or_insert(key, u32(@allowances.size))
+  if id == @allowances.size { @allowances.push(key) }
+  id
+}
+
+fn Search.add_outlooks(edit self, overs: Int) {
+  @outlooks.push(List.filled(@states.size, Outlook { most: 0, most_without_place: 0, alike: 0 }))
+  for count in 0..overs { @outlooks.push(one_over_further(@states, @outlooks[count])) }
+}
+
+fn one_over_further(states: [State], later: [Outlook]) -> List<Outlook> {
+  var firsts = Map<State, Id>(), outlooks = List<Outlook>()
+  for id, state in states {
+    var outlook = later[state.missed]
+    var pattern = State { bowled: none, missed: outlook.alike, takes_place: false }
+    if state.bowled is some(next) {
+      bowled = later[next]
+      pattern = State { ..pattern, bowled: bowled.alike, takes_place: state.takes_place }
+      outlook.most = max(outlook.most, bowled.most + 1)
+      if not state.takes_place {
+        outlook.most_without_place = max(outlook.most_without_place, bowled.most_without_place + 1)
+      }
+    }
+
+    outlook.alike = firsts.get_or_insert(pattern, u32(id))
+    outlooks.push(outlook)
+  }
+
+  outlooks
+}
+
+// Returns none if this bowler may not have the next over.
+fn Search.after(self, position: Position, index: Int) -> Position? {
+  state = @states[position.bowlers[index]]
+  places = position.places - Int(state.takes_place)
+  if position.overs == 0 or places < 0 { return none }
+
+  bowled = try state.bowled
+  var bowlers = position.bowlers.map(id => @states[id].missed)
+  bowlers[index] = bowled
+  Position { bowlers, places, overs: position.overs - 1 }
+}
+
+// Whether the overs can be covered, starting with this bowler.
+fn Search.is_safe(edit self, position: Position, index: Int) -> Bool {
+  @after(position, index) is some(next) and @can_cover(next)
+}
+
+fn Search.can_cover(edit self, take given: Position) -> Bool {
+  if given.overs == 0 { return true }
+
+  @spend(given.bowlers.size)
+  position = @simplified(given)
+  if @falls_short(position) { return false }
+  if @answers.get(position) is some(answer) { return answer }
+
+  var answer = false
+  for index, id in position.bowlers {
+    is_repeat = index > 0 and position.bowlers[index - 1] == id
+    if not answer and not is_repeat { answer = @is_safe(position, index) }
+  }
+
+  @answers[position] = answer
+  answer
+}
+
+// Positions that differ only in who is who, or in what can't matter any more, become the same.
+// Those with the most to bowl come first, since a run is likeliest to be found by using them.
+fn Search.simplified(self, take given: Position) -> Position {
+  outlooks = @outlooks[given.overs]
+  var position = given
+  position.bowlers.retain(id => outlooks[id].most > 0)
+  for edit id in position.bowlers { id = outlooks[id].alike }
+  position.bowlers.sort_by(id => (-Int(outlooks[id].most), id))
+  position
+}
+
+// Whether, by some over, the bowlers couldn't have bowled enough even if they never clashed.
+fn Search.falls_short(self, position: Position) -> Bool {
+  var overs = 1
+  while overs < position.overs {
+    most = @most_overs(position, overs)
+    if most < overs { return true }
+    overs = most + 1  // With more overs to bowl in, they can bowl at least as many.
+  }
+
+  @most_overs(position, position.overs) < position.overs
+}
+
+fn Search.most_overs(self, position: Position, overs: Int) -> Int {
+  outlooks = @outlooks[overs]
+  plain = position.bowlers.sum(id => Int(outlooks[id].most_without_place))
+  extra = position.bowlers.sum(id => Int(outlooks[id].most)) - plain
+  plain + min(extra, position.places)
+}
