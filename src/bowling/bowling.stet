@@ -2,12 +2,14 @@
 
 pub module
 
-part forecast, proved, proved_forecast, rules, wording
+part forecast, plan, proved, proved_forecast, rules, wording
 
+import ./allowance { Allowance }
 import ./attendance { Absence, Activity }
 import ./competition
 import ./innings { Innings }
 import ./player { Player }
+import ./search { Candidate }
 import ./workload
 
 pub type Minutes = competition.Minutes

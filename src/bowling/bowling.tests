@@ -173,6 +173,17 @@ test "events that make no sense are refused" {
   expect game.record(:ball("Cat", :fair)) fails :not_playing
 }
 
+test "the check on a plan refuses an over that's too soon, or out of turn" {
+  var game = start(Competition {})
+  helpers.miss(edit game, "Cat", 4)
+  bea = PlannedOver { number: 1, bowler: "Bea" }
+  cat = PlannedOver { number: 2, bowler: "Cat" }
+  expect game.accepts([bea, cat], 4)
+  expect not game.accepts([bea, cat], 3)
+  expect not game.accepts([bea, PlannedOver { ..bea, number: 2 }], 4)
+  expect not game.accepts([bea, PlannedOver { ..cat, number: 3 }], 4)
+}
+
 test "names can't be shared" {
   hawks = Team { name: "Hawks", members: [Member { name: "Ann" }] }
   expect Match.new(Competition {}, hawks, hawks) fails :repeated_name("Hawks")

@@ -1,6 +1,6 @@
 // The overs of one innings, and who bowled in each.
 
-const balls_per_over = 6
+pub const balls_per_over = 6
 
 // Wides and no-balls don't count toward the six, but they are still part of the over.
 pub table Delivery | counts: Bool {

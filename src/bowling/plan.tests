@@ -1,0 +1,75 @@
+import ./bowling { AgeRule, Competition, Limits, Match, Plan, PlannedOver }
+import ./helpers { bowl_balls, bowl_overs, miss, start, wait }
+
+fn start_with(innings: Int, per_bowler: Int? = none) -> Match {
+  var overs = Limits { innings }
+  if per_bowler is some(limit) { overs.per_bowler = limit }
+  start(Competition { overs, age_rules: [AgeRule { max_age: 13, spell: 2, day: 4 }] })
+}
+
+fn names(text: Str) -> List<Text> { text.words().map(word => copy word) }
+
+// The bowler of each over in the plan.
+fn order(game: Match, bowlers: Str, pace: Int = 4) -> Text {
+  plan = game.plan(names(bowlers), pace) else panic("the innings has overs left")
+  plan.overs.map(over => over.bowler).join(" ")
+}
+
+test "a bowler who is eligible may not be safe" {
+  var game = start_with(6, per_bowler: 2)
+  bowl_overs(edit game, "Dee Bea Dee")
+  overs =
+    [(4, "Cat"), (5, "Bea"), (6, "Cat")].map(((number, bowler)) => PlannedOver { number, bowler })
+  expect game.plan(names("Dee Bea Cat")) == Plan { overs_left: 3, safe_next: ["Cat"], overs }
+}
+
+test "there's no plan without overs to share out, but the names are still checked" {
+  var finished = start_with(1)
+  bowl_overs(edit finished, "Bea")
+  for game in [finished, start(Competition {})] {
+    expect game.plan(game.fielders()) is none
+    expect game.plan(names("Bea Cat Bea")) fails :repeated_bowler("Bea")
+    expect game.plan(names("Bea Zoe")) fails :not_fielding("Zoe")
+    expect game.plan(names("Max")) fails :not_fielding("Max")
+  }
+}
+
+test "a bowler who isn't named finishes their over, and bowls no other" {
+  var game = start_with(6)
+  bowl_balls(edit game, "Eve", 1)
+  expect order(game, "Bea") == "Eve Bea"
+  expect order(game, "") == "Eve"
+
+  game.record(each(:injured("Eve"), :off("Eve", true)))
+  expect order(game, "Eve Bea") == "Bea"
+  expect game.plan(names("Eve")) == Plan { overs_left: 6, safe_next: [], overs: [] }
+}
+
+test "time owed has to be gone when the over starts, and part of an over is rounded down" {
+  var game = start_with(4)
+  miss(edit game, "Bea", 3)
+  bowl_balls(edit game, "Eve", 2)
+  expect order(game, "Bea Cat Dee", pace: 5) == "Eve Bea Cat Bea"
+  expect order(game, "Bea Cat Dee", pace: 4) == "Eve Cat Bea Cat"
+  expect order(game, "Bea Cat Dee", pace: 1) == "Eve Cat Dee Cat"
+}
+
+test "an over that's split by stumps counts in the new day and spell" {
+  var game = start_with(20)
+  bowl_balls(edit game, "Ann", 1)
+  game.record(:stumps)
+  wait(edit game, 600)
+  expect order(game, "Ann Bea Cat").starts_with("Ann Bea Ann Bea Cat Bea Cat Ann Bea Ann Bea")
+  expect order(game, "Ann Bea Cat").count("Ann") == 4
+}
+
+test "a slow plan goes on past the end of the day's clock" {
+  expect order(start_with(50), "Bea Cat", pace: 60) == "Bea Cat ".repeat(25).trim()
+}
+
+test "a plan that's too long is refused, but not a short one in a long innings" {
+  expect order(start_with(1000), "Bea Cat") == "Bea Cat ".repeat(500).trim()
+  expect start_with(1001).plan(names("Bea Cat")) fails :too_many_overs(1000)
+  expect order(start_with(Int.max_value(), per_bowler: 2), "Bea Cat") == "Bea Cat Bea Cat"
+  expect start_with(20).plan(names("Ann Bea Cat"), max_steps: 50) fails :too_many_steps(50)
+}
