@@ -2,8 +2,8 @@
 // every minute, and works out each answer from those alone.
 import random
 import ./bowling {
-  AgeRule, Competition, Event, Exclusion, Limits, Match, Member, OverId, Phase, Rest, Spell, Team,
-  TimeOwed,
+  AgeRule, Competition, Event, Exclusion, Limits, Match, Member, OverId, Phase, Plan, PlannedOver,
+  Rest, Spell, Team, TimeOwed,
 }
 
 const hawks: List<Text> = ["Ann", "Bea", "Cat", "Dee"]
@@ -575,5 +575,57 @@ test "a return is put off only for the innings or the day that it needs" (setup:
 test "a time of day is given only while time is being worked off" (setup: Setup, seed: u64) {
   play(setup, seed, (game, model) => {
     for name in hawks + owls { check_time(game, model, name) }
+  })
+}
+
+// Bowls the rest of the over, with its balls spread over its minutes. Returns none if the first is
+// refused, and no later one may be.
+fn after_over(start: Match, name: Str, pace: Int) -> Match? {
+  if not start.exclusions(name).is_empty() { return none }
+
+  var game = copy start
+  for ball in 1..=6 - start.balls_in_over() {
+    game.record(:ball(name, :fair))
+    game.advance_to(start.now + pace * ball / 6)
+  }
+
+  game
+}
+
+// Tries every order of the bowlers on the match itself.
+fn slow_plan(game: Match, next: [Text], bowlers: [Text], pace: Int, overs_left: Int) -> Plan {
+  var best = Plan { overs_left, safe_next: [], overs: [] }
+  for bowler in next {
+    later = after_over(game, bowler, pace) else continue
+    overs = [PlannedOver { number: game.over().number, bowler }]
+      + slow_plan(later, bowlers, bowlers, pace, overs_left - 1).overs
+    if overs.size > best.overs.size { best = Plan { overs_left, safe_next: [], overs } }
+    if overs.size == best.overs.size { best.safe_next.push(bowler) }
+  }
+
+  best
+}
+
+// The innings is first cut to a few more overs, so that every order can be tried.
+fn check_plan(edit rng: random.Rng, start: Match, model: Model) {
+  overs_left = 1 + rng.below(7)
+  var game = copy start
+  game.record(:new_limits(Limits { ..model.limits, innings: model.over() - 1 + overs_left }))
+
+  var bowlers = if model.fielding == "Hawks" { hawks } else { owls }
+  rng.shuffle(edit bowlers)
+  bowlers.truncate(2 + rng.below(3))
+  pace = 1 + rng.below(7)
+  plan = game.plan(bowlers, pace)
+
+  if game.phase is not :playing { game.record(:play) }
+  next = if model.holder() is some(holder) { [holder] } else { bowlers }
+  expect plan == slow_plan(game, next, bowlers, pace, overs_left)
+}
+
+test "a plan is the best of every order that the match accepts" (setup: Setup, seed: u64) {
+  var rng = random.new(seed)
+  play(setup, seed, (game, model) => {
+    if rng.below(3) == 0 { check_plan(edit rng, game, model) }
   })
 }
