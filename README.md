@@ -37,7 +37,42 @@ before a day's first `play`, `interval` or `stoppage`. For a player who is off, 
 minutes are as if they were back now. A return's overs are always as if play resumed now.
 
 The scorebook may be `-`, for standard input. The exit code is 1 for a fault in the scorebook, such
-as a ball that wasn't allowed, 2 for a bad option, file or rule, and 3 if the output was lost.
+as a ball that wasn't allowed, 2 for a bad option, file or rule, or a plan that's refused, and 3 if
+the output was lost.
+
+### The plan
+`--plan` adds each bowler's figures, and shares out the overs that are left. It works with `--at`.
+
+    tmp/who-bowls demo/juniors.json demo/match.txt --plan --with Bea --with Dee --with "Ann Lee"
+
+```text
+Overs bowled:
+  Bea: innings 2 of 6, day 2 of 12, spell 0 of 5
+  Dee: innings 3 of 6
+  Ann Lee: innings 4 of 6, day 4 of 8, spell 4 of 4
+Overs covered: 8 of 21
+Safe next: Bea
+Plan: 10 Bea, 11 Dee, 12 Bea, 13 Dee, 14 Bea, 15 Dee, 16 Bea, 17 Ann Lee
+```
+
+- The bowlers are the fielding team, in scorebook order. `--with NAME`, given once for each, chooses
+  them and their order instead.
+- "Overs covered" is the most overs in a row that they can bowl from now under every rule, out of
+  those left, counting an unfinished one. It needs a limit on the innings.
+- "Safe next" is everyone who can start such a run. "Plan" is the one such run that, over by over,
+  takes the first bowler in order that it can.
+- If the limits give places, "Extra overs left" says how many are free.
+- A bowler who has to finish the present over does so, even if not named. Anyone who is off the field
+  or injured bowls nothing.
+- Play resumes now, with no more breaks. An over takes 4 minutes, or `--pace N`, from 1 to 60. The
+  rest of this one takes its share by fair balls, rounded down. Time owed has to be gone when that
+  bowler's over starts.
+
+A plan is exact, or else it's refused with exit code 2. That happens if it would be longer than 1,000
+overs, or if its search takes more than 20,000,000 steps, which is a second or two. A step is one look
+at one bowler for one over. Eleven bowlers and 50 overs under ordinary age rules take under a tenth
+of a second. A search is longest when a few young bowlers with long rests can only just cover the
+overs.
 
 ### The competition's rules
 These are JSON, as in demo/juniors.json. A rule that's left out doesn't apply, except that time is
@@ -103,6 +138,10 @@ fn main() {
 `record` and `advance_to` fail with a `Refusal` that says why. A `Match` is a value, so record on a
 copy to ask "what if". In a break that works nothing off, a `Return` has the minutes in `owed`, and
 its `time` is none.
+
+`extra_overs_left()`, `figures(name)` and `plan(bowlers, pace)` give what `--plan` prints, and
+`fielders()` is its usual bowlers. `plan` returns none if the innings has no limit or no overs left,
+and fails with a `PlanRefusal`. Its `max_steps` changes the limit on the search.
 
 ## What's proved, and what's tested
 These are proved of the library, for every competition and every order of events:

@@ -4,7 +4,7 @@ import cli
 import io
 import json
 import system
-import ./bowling/bowling { Competition }
+import ./bowling/bowling { Competition, Match, Pace }
 import ./report
 import ./scorebook { Cutoff, Scorebook }
 
@@ -13,14 +13,24 @@ import ./scorebook { Cutoff, Scorebook }
 data Options {
   rules: cli.File,
   scorebook: cli.FileOrDash,
-  at: Text?,  // answer as of this time, and not that of the last entry
-  day: Day?,  // the day for --at, if it isn't the last entry's
-} where at is not none or day is none, "--day needs --at"
+  at: Text?,            // answer as of this time, and not that of the last entry
+  day: Day?,            // the day for --at, if it isn't the last entry's
+  plan: Bool,           // add the overs bowled, and a plan for those that are left
+  bowlers: List<Text>,  // a bowler for --plan, in order of preference (default: the fielding team)
+  pace: Pace?,          // the minutes that an over takes in --plan (default: 4)
+}
+  where at is not none or day is none, "--day needs --at",
+    plan or bowlers.is_empty(), "--with needs --plan",
+    plan or pace is none, "--pace needs --plan"
 
 type Day = Int where it >= 1
 
 Options is cli.Cli {
-  rules as "RULES", scorebook as "SCOREBOOK", at as "--at HH:MM"
+  rules as "RULES",
+  scorebook as "SCOREBOOK",
+  at as "--at HH:MM",
+  bowlers as "--with NAME",
+  pace as "--pace N"
 }
 
 table FailureKind | exit_code: u8 {
@@ -62,6 +72,15 @@ fn read_cutoff(options: Options) -> Cutoff? {
   Cutoff { day: options.day, time }
 }
 
+fn plan_report(game: Match, options: Options) -> Text {
+  bowlers = if options.bowlers.is_empty() { game.fielders() } else { options.bowlers }
+  plan = game.plan(bowlers, options.pace else bowling.default_pace) catch e {
+    fail Failure { kind: :bad_setup, message: e.text() }
+  }
+
+  report.overs_and_plan(game, bowlers, plan)
+}
+
 fn run(options: Options) {
   cutoff = read_cutoff(options)
   competition = read_competition(options.rules)
@@ -70,7 +89,9 @@ fn run(options: Options) {
     fail Failure { kind: :bad_scorebook, message: e.text() }
   }
 
-  io.write_stdout(report.who_may_bowl(game)) catch e {
+  var answer = report.who_may_bowl(game)
+  if options.plan { answer.add("\n{plan_report(game, options)}") }
+  io.write_stdout(answer) catch e {
     fail Failure { kind: :output_lost, message: "the output is incomplete: {e}" }
   }
 }

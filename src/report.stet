@@ -1,6 +1,6 @@
 // Lays out the answer for a scorer.
 
-import ./bowling/bowling { Match, Phase, clock_text, reasons_text }
+import ./bowling/bowling { Figures, Match, Phase, Plan, clock_text, reasons_text }
 
 pub fn who_may_bowl(game: Match) -> Text {
   var excluded = "", batters = List<Text>(), is_anyone_resting = false
@@ -25,6 +25,35 @@ pub fn who_may_bowl(game: Match) -> Text {
 
   if is_anyone_resting and game.long_break_time() is some(time) {
     text.add("If this break lasts until {clock_text(time)}, everyone will have rested.\n")
+  }
+
+  text
+}
+
+// The bowlers are those that the plan was made for.
+pub fn overs_and_plan(game: Match, bowlers: [Text], plan: Plan?) -> Text {
+  var text = "Overs bowled:\n"
+  for name in bowlers {
+    figures = game.figures(name) catch _ { panic("the plan checked the names") }
+    text.add("  {name}: {figures_text(figures)}\n")
+  }
+
+  if game.extra_overs_left() is some(left) { text.add("Extra overs left: {left}\n") }
+
+  found = plan else return text
+  text.add("Overs covered: {found.overs.size} of {found.overs_left}\n")
+  if found.overs.is_empty() { return text }
+
+  text.add("Safe next: {found.safe_next.join(", ")}\n")
+  text.add("Plan: {found.overs.map(over => "{over.number} {over.bowler}").join(", ")}\n")
+  text
+}
+
+fn figures_text(figures: Figures) -> Text {
+  var text = "innings {figures.innings}"
+  if figures.innings_limit is some(limit) { text.add(" of {limit}") }
+  if figures.rule is some(rule) {
+    text.add(", day {figures.day} of {rule.day}, spell {figures.spell} of {rule.spell}")
   }
 
   text

@@ -81,6 +81,17 @@ pub Refusal is Shown {
   }
 }
 
+pub PlanRefusal is Shown {
+  fn text(self) -> Text {
+    match self {
+      :repeated_bowler(name) => "{name} is named twice"
+      :not_fielding(name) => "{name} isn't on the fielding team"
+      :too_many_overs(limit) => "a plan can't be longer than {limit.with_commas()} overs"
+      :too_many_steps(limit) => "the search for a plan takes more than {limit.with_commas()} steps"
+    }
+  }
+}
+
 pub fn reasons_text(reasons: [Exclusion]) -> Text {
   reasons.map(reason => reason.text()).join("; ")
 }
