@@ -1,0 +1,60 @@
+#!/bin/sh
+# Runs the built program on the largest plans, and replays one to see that every over is accepted.
+set -eu
+
+# Writes the rules for an innings of $1 overs, with $2 for each bowler and a rest of $3.
+rules() {
+  cat > rules.json <<END
+{"overs": {"innings": $1, "per_bowler": $2}, "age_rules": [
+  {"max_age": 11, "spell": 2, "day": 4, "rest": $3},
+  {"max_age": 13, "spell": 4, "day": 8, "rest": $3},
+  {"max_age": 15, "spell": 6, "day": 12, "rest": $3},
+  {"max_age": 17, "spell": 6, "day": 16, "rest": $3},
+  {"max_age": 18, "spell": 7, "day": 18, "rest": $3},
+  {"max_age": 19, "spell": 8, "day": 20, "rest": $3}]}
+END
+}
+
+# Writes a match that's about to start, with a bowler of each age given.
+match() {
+  number=0
+  {
+    echo 'team Hawks'
+    for age in "$@"; do
+      number=$((number + 1))
+      echo "player $age P$number"
+    done
+    printf 'team Owls\nplayer adult Zoe\n10:00 play\n'
+  } > match.txt
+}
+
+# The time limit is loose, for a busy machine. Each of these takes well under a second.
+covers() {
+  timeout 10 "$PROGRAM" rules.json match.txt --plan > out
+  grep -qxF "Overs covered: $1 of $1" out
+  sed -n 's/^Plan: //p' out | tr ',' '\n' | awk '{ print "10:00 over " $2 }' >> match.txt
+  "$PROGRAM" rules.json match.txt > out
+  grep -qF "Hawks have bowled $1.0 overs" out
+}
+
+rules 50 10 2
+match 11 11 13 13 15 15 17 17 18 19 19
+covers 50
+
+# These four can only just cover the innings, which is the hardest kind of search.
+rules 50 null 2
+match 17 19 18 11
+covers 50
+
+rules 1000 100 2
+match 13 19 adult adult adult adult adult adult adult adult adult adult
+covers 1000
+
+# With rests twice as long, the search is too long, and nothing is guessed.
+rules 50 13 4
+match 15 11 13 17 18
+code=0
+"$PROGRAM" rules.json match.txt --plan > out 2> err || code=$?
+test "$code" = 2
+test ! -s out
+grep -qF 'the search for a plan takes more than 20,000,000 steps' err
