@@ -2,7 +2,7 @@
 
 pub module
 
-part forecast, plan, proved, proved_forecast, rules, wording
+part forecast, plan, proved, proved_forecast, proved_places, rules, wording
 
 import ./allowance { Allowance }
 import ./attendance { Absence, Activity }

@@ -17,6 +17,7 @@ fn never_bowls_before_return(take start: Match, name: Text, steps: [Step], kind:
     invariant has_same_terms(start, game, index)
     invariant has_sat_out(start.innings, game.innings, name)
     invariant has_rested(start, game, index)
+    invariant game.places_held() >= start.places_held()
     invariant if game.innings.completed.size == start.innings.completed.size
         and is_shut_out(start, index) {
       is_shut_out(game, index)
@@ -80,6 +81,7 @@ fn Match.play_on(edit self, step: Step, index: Size) {
   claim has_same_terms(old self, self, index)
   claim has_sat_out(old @innings, @innings, (old @players)[index].name)
   claim has_rested(old self, self, index)
+  claim @places_held() >= (old self).places_held()
   claim @innings.completed.size <= old @innings.completed.size + 1
   claim if @innings.completed.size == old @innings.completed.size and is_shut_out(old self, index) {
     is_shut_out(self, index)
@@ -93,6 +95,14 @@ fn Match.play_on(edit self, step: Step, index: Size) {
     :event(:fit(player)) => @record(:fit(player)) catch _ {}
     else => {}
   }
+
+  spec bowler: Text? = if @innings != old @innings and step is :event(:ball(other, _)) {
+    other
+  } else {
+    none
+  }
+
+  proof only_the_bowler_takes_a_place(old self, self, bowler)
 }
 
 // The limits are the same, and so are the player's rule and their overs today.
