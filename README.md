@@ -2,8 +2,8 @@
 
 Replays a cricket match's overs, absences and interruptions to say which players may bowl. It
 explains each exclusion and gives each player's earliest return, allowing for limits on overs, time
-owed for leaving the field, and young bowlers' rest. It's a library, in src/bowling, with a small
-command. NOTES.md has the finer rules.
+owed for leaving the field, and young bowlers' rest. It can also share out the overs that are left.
+It's a library, in src/bowling, with a small command. NOTES.md has the finer rules.
 
 ## The command
 
@@ -153,6 +153,11 @@ These are proved of the library, for every competition and every order of events
 - No ball is accepted from a player who is batting, off the field, injured or owing time, or if it
   would start an over beyond the innings' limit or their own. Only `fit` ends an injury, and only
   `on` ends an absence.
+- Nobody starts an over past the plain limit without a free place, or a second one past it. While
+  the limits stay the same, no more bowlers go past it than there are places, apart from those who
+  were past it already.
+- A player's figures are their overs in the innings, the day and the spell, and their limits. The
+  extra overs left are the places that nobody holds.
 - Each reason for an exclusion is given exactly when it applies, with the right figures, and a
   player who has none is eligible.
 - Time owed is whole minutes, from 0 up to the cap. An absence adds up the minutes in which the
@@ -167,6 +172,8 @@ These are proved of the library, for every competition and every order of events
   spell stays on the bowler's list.
 - If this innings goes on with no new break, injury, absence or limit, a player can't next bowl in
   an over that their earliest return rules out. The return is empty exactly when they may bowl now.
+- A return for this innings says that it needs a place exactly when the player has reached the plain
+  limit.
 - A player can't bowl until the minutes in their return have counted. If they're back now and don't
   go off again, they then owe nothing.
 - A return has a time of day exactly when it's for this innings and today, the player owes time, and
@@ -177,16 +184,22 @@ These are proved of the library, for every competition and every order of events
   once stumps are called.
 
 The claims are in src/bowling, on the functions that they're about. rules.stet defines their terms,
-and proved.stet and proved_forecast.stet follow a match over any number of steps. They cover the
-calls that return: indexes and arithmetic that the compiler couldn't show to be safe are checked at
-run time.
+and the proved*.stet files follow a match over any number of steps. They cover the calls that return:
+indexes and arithmetic that the compiler couldn't show to be safe are checked at run time.
+
+That every ball of a plan is accepted is checked on every call. The plan is bowled on a copy of the
+match, with each over's balls at its start, and the library panics sooner than give one that fails.
 
 The rest is only tested:
+- That no order covers more overs than a plan, who is safe, which of the longest runs is the plan,
+  and that its balls are accepted when they're spread through their overs. Plans of up to 7 overs
+  are compared with trying every order on random matches, and the search alone up to 11 overs.
+  Longer plans have example tests.
 - That a player may bowl once their earliest return comes, whether a bowler who has left an over may
   still finish it, and that a return which is put off names all that it waits for: the next innings,
   the next day or both. Random matches are played on to check these.
 - The order of the eligible players and of the reasons. These, and the reasons in a refused ball,
   are compared with a slow model on random matches, along with the time owed and the spells.
 - Which refusal any other event gets, the wording, and all of the command: reading the rules and the
-  scorebook, replaying it, `--at` and the report. These have example tests, and a replay is compared
-  with direct calls to the library on generated scorebooks.
+  scorebook, replaying it, `--at`, the plan's options and the report. These have example tests, and
+  a replay is compared with direct calls to the library on generated scorebooks.
