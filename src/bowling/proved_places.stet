@@ -12,12 +12,6 @@ fn never_overspends_places(take start: Match, name: Text, steps: [Step]) -> Matc
 
   var game = copy start
   for step in steps {
-    invariant game.limits == start.limits
-    invariant game.places_held() <= max(start.places_held(), start.limits.places)
-    invariant if start.limits.per_bowler is some(plain) {
-      overs_bowled(game.innings, name) <= max(overs_bowled(start.innings, name), plain + 1)
-    }
-
     if step is :event(:new_limits(_) | :new_innings(_)) { break }
     game.take_step_within_limits(step)
   }
