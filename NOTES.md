@@ -67,9 +67,10 @@
   who holds a place is worked out afresh from the overs bowled.
 - A bowler who is several overs past the plain limit holds one place. If the limits give no places,
   nobody holds one, and everyone's limit is the plain one.
-- Places without a bowler's limit make a line unreadable, so that's a fault even after `--at`'s time.
-- A return for tomorrow in this innings says too if it needs an extra over. A player who may bowl now
-  has no return, even if their over would take a place.
+- Places without a bowler's limit make a line unreadable, so that's a fault even after `--at`'s
+  time.
+- A return for tomorrow in this innings says too if it needs an extra over. A player who may bowl
+  now has no return, even if their over would take a place.
 - Places that are held by bowlers whom a plan leaves out still count. A bowler who isn't named, and
   has to finish the present over, bowls no other and isn't listed under "Overs bowled".
 - Whoever takes on an unfinished over in a plan does so now, so they have to be eligible now.

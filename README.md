@@ -62,17 +62,17 @@ Plan: 10 Bea, 11 Dee, 12 Bea, 13 Dee, 14 Bea, 15 Dee, 16 Bea, 17 Ann Lee
 - "Safe next" is everyone who can start such a run. "Plan" is the one such run that, over by over,
   takes the first bowler in order that it can.
 - If the limits give places, "Extra overs left" says how many are free.
-- A bowler who has to finish the present over does so, even if not named. Anyone who is off the field
-  or injured bowls nothing.
+- A bowler who has to finish the present over does so, even if not named. Anyone who is off the
+  field or injured bowls nothing.
 - Play resumes now, with no more breaks. An over takes 4 minutes, or `--pace N`, from 1 to 60. The
   rest of this one takes its share by fair balls, rounded down. Time owed has to be gone when that
   bowler's over starts.
 
-A plan is exact, or else it's refused with exit code 2. That happens if it would be longer than 1,000
-overs, or if its search takes more than 20,000,000 steps, which is a second or two. A step is one look
-at one bowler for one over. Eleven bowlers and 50 overs under ordinary age rules take under a tenth
-of a second. A search is longest when a few young bowlers with long rests can only just cover the
-overs.
+A plan is exact, or else it's refused with exit code 2. That happens if it would be longer than
+1,000 overs, or if its search takes more than 20,000,000 steps, which is a second or two. A step is
+one look at one bowler for one over. Eleven bowlers and 50 overs under ordinary age rules take a few
+milliseconds, and the hardest such case that we found takes under a tenth of a second. A search is
+longest when a few young bowlers with long rests can only just cover the overs.
 
 ### The competition's rules
 These are JSON, as in demo/juniors.json. A rule that's left out doesn't apply, except that time is
@@ -184,8 +184,8 @@ These are proved of the library, for every competition and every order of events
   once stumps are called.
 
 The claims are in src/bowling, on the functions that they're about. rules.stet defines their terms,
-and the proved*.stet files follow a match over any number of steps. They cover the calls that return:
-indexes and arithmetic that the compiler couldn't show to be safe are checked at run time.
+and the proved*.stet files follow a match over any number of steps. They cover the calls that
+return: indexes and arithmetic that the compiler couldn't show to be safe are checked at run time.
 
 That every ball of a plan is accepted is checked on every call. The plan is bowled on a copy of the
 match, with each over's balls at its start, and the library panics sooner than give one that fails.
