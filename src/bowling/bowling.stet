@@ -421,11 +421,10 @@ fn Match.own_exclusions(self, player: Player) -> List<Exclusion> {
 fn Match.reached_limit(self, name: Str, over: OverId) -> Int? {
   plain = try @limits.per_bowler
   is_finishing = over == @over() and @innings.bowled_in_this_over(name)
-  overs = @innings.overs_by(name)
-  if is_finishing or overs < plain { return none }
+  if is_finishing or @innings.overs_by(name) < plain { return none }
 
   limit = if @has_extra_over(name) { plain + 1 } else { plain }
-  if overs < limit { none } else { limit }
+  if @innings.overs_by(name) < limit { none } else { limit }
 }
 
 // Whether the player holds a place or one is free, which adds an over to their limit.
