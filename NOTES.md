@@ -1,11 +1,9 @@
 # Notes
 
 ## Open questions
-- Should a plan stop at 47:59, the last time that a match's clock can show? At a slow pace it can
-  run past that, and those balls couldn't be entered at their times. For now it goes on, since the
-  clock's end isn't a rule of the game.
-- Should a competition's rules be able to give places? For now only `limits` in the scorebook does,
-  and the rules file refuses them as it did before.
+- What should `--last Ann` print when no run of all the overs left ends with Ann? The ticket doesn't
+  say. For now it's "Safe with Ann last: nobody" and no "Plan" line, with exit code 0, since the
+  usual plan or a shorter one wouldn't give Ann the last over.
 
 ## Rules that must always hold
 1. Nobody bowls any part of two consecutive overs in an innings.
@@ -29,6 +27,9 @@
 11. Bowled at its pace, every ball of a plan is accepted.
 12. No order of a plan's bowlers covers more overs than it does, and a bowler is safe exactly when
     starting with them covers as many. A search that would be too long is refused, never guessed.
+13. A plan that keeps a bowler for last ends with that bowler, in the last over of the innings.
+14. Keeping a bowler for last changes only the plan's overs, and adds who is safe for that. Without
+    `--last`, no answer depends on it.
 
 ## Other rules
 - A ball that wasn't allowed is refused, with the reasons, and the replay stops there.
@@ -67,6 +68,7 @@
   who holds a place is worked out afresh from the overs bowled.
 - A bowler who is several overs past the plain limit holds one place. If the limits give no places,
   nobody holds one, and everyone's limit is the plain one.
+- Only the scorebook gives places. The rules file refuses them.
 - Places without a bowler's limit make a line unreadable, so that's a fault even after `--at`'s
   time.
 - A return for tomorrow in this innings says too if it needs an extra over. A player who may bowl
@@ -74,5 +76,9 @@
 - Places that are held by bowlers whom a plan leaves out still count. A bowler who isn't named, and
   has to finish the present over, bowls no other and isn't listed under "Overs bowled".
 - Whoever takes on an unfinished over in a plan does so now, so they have to be eligible now.
+- A plan goes on past 47:59, the last time that a match's clock can show.
+- If the last over has begun, it's the kept bowler's only if they can finish it.
+- The name after `--last` is checked even when there's no plan, as those after `--with` are. A
+  bowler who isn't named can't be kept for last, even if they have to finish the present over.
 - With `--at`, later entries have to be readable and in order, but aren't checked against the rules.
   A time after stumps gives the answer for the start of the next day.
