@@ -26,12 +26,17 @@ data Outlook {
   alike: Id,  // The first state that could bowl in just the same patterns.
 }
 
-// The bowlers' states, the free places, and the overs that are still to be covered.
-data Position { bowlers: List<Id>, places: Int, overs: Int }
+// The same for a bowler who has to have the last of those overs. A count is 0 if they can't.
+data Finish { most: u16 = 0, most_without_place: u16 = 0 }
+
+// The bowlers' states, the free places, the overs that are still to be covered, and the index of
+// any bowler who is kept for the last of them.
+data Position { bowlers: List<Id>, places: Int, overs: Int, last: Int? = none }
 
 type Search {
   states: List<State> = [],
   outlooks: List<List<Outlook>> = [],  // By the number of overs, and then by state.
+  finishes: List<List<Finish>> = [],   // Likewise, but only if a bowler is kept for last.
   answers: Map<Position, Bool> = Map(),
   steps_left: Int,
 }
@@ -43,15 +48,36 @@ pub fn longest_run(candidates: [Candidate], places: Int, overs: u16, max_steps: 
   var position = Position { bowlers: search.add_states(candidates, overs), places, overs }
   search.add_outlooks(overs)
   while not search.can_cover(position) { position.overs -= 1 }
+  search.first_run(position)
+}
 
-  everyone = List.filled_by(candidates.size, index => index)
-  safe = everyone.filter(index => search.is_safe(position, index))
+// The same for the runs of all the `overs` that end with the bowler `last`. The run is empty if
+// there are none.
+pub fn run_ending_with(
+  last: Int,
+  candidates: [Candidate],
+  places: Int,
+  overs: u16,
+  max_steps: Int,
+) -> Run fails OutOfSteps {
+  var search = Search { steps_left: max_steps }
+  position = Position { bowlers: search.add_states(candidates, overs), places, overs, last }
+  search.add_outlooks(overs)
+  search.add_finishes(overs)
+  if search.can_cover(position) { search.first_run(position) } else { Run { safe: [], order: [] } }
+}
+
+// The overs have to be ones that can be covered.
+fn Search.first_run(edit self, take start: Position) -> Run {
+  var position = start
+  everyone = List.filled_by(position.bowlers.size, index => index)
+  safe = everyone.filter(index => @is_safe(position, index))
   var order = List<Int>()
   while position.overs > 0 {
-    index = everyone.find_where(each => search.is_safe(position, each))
-      else panic("the overs can be covered")
+    index =
+      everyone.find_where(each => @is_safe(position, each)) else panic("the overs can be covered")
     order.push(index)
-    position = search.after(position, index) else panic("the bowler is safe")
+    position = @after(position, index) else panic("the bowler is safe")
   }
 
   Run { safe, order }
@@ -116,16 +142,38 @@ fn one_over_further(states: [State], later: [Outlook]) -> List<Outlook> {
   outlooks
 }
 
+fn Search.add_finishes(edit self, overs: Int) {
+  @finishes.push(List.filled(@states.size, Finish {}))
+  for count in 0..overs {
+    @finishes.push(@states.map(state => finish_of(state, @finishes[count], count == 0)))
+  }
+}
+
+// `later` is for one over fewer. An over only counts if it's the last, or leaves them able to have
+// the last.
+fn finish_of(state: State, later: [Finish], is_last: Bool) -> Finish {
+  var finish = later[state.missed]
+  next = state.bowled else return finish
+  bowled = later[next]
+  if is_last or bowled.most > 0 { finish.most = max(finish.most, bowled.most + 1) }
+  if not state.takes_place and (is_last or bowled.most_without_place > 0) {
+    finish.most_without_place = max(finish.most_without_place, bowled.most_without_place + 1)
+  }
+
+  finish
+}
+
 // Returns none if this bowler may not have the next over.
 fn Search.after(self, position: Position, index: Int) -> Position? {
   state = @states[position.bowlers[index]]
   places = position.places - Int(state.takes_place)
   if position.overs == 0 or places < 0 { return none }
+  if position.overs == 1 and position.last is some(last) and index != last { return none }
 
   bowled = try state.bowled
   var bowlers = position.bowlers.map(id => @states[id].missed)
   bowlers[index] = bowled
-  Position { bowlers, places, overs: position.overs - 1 }
+  Position { bowlers, places, overs: position.overs - 1, last: position.last }
 }
 
 // Whether the overs can be covered, starting with this bowler.
@@ -137,13 +185,15 @@ fn Search.can_cover(edit self, take given: Position) -> Bool {
   if given.overs == 0 { return true }
 
   @spend(given.bowlers.size)
+  if not @can_finish(given) { return false }
+
   position = @simplified(given)
   if @falls_short(position) { return false }
   if @answers.get(position) is some(answer) { return answer }
 
   var answer = false
   for index, id in position.bowlers {
-    is_repeat = index > 0 and position.bowlers[index - 1] == id
+    is_repeat = index > 0 and position.bowlers[index - 1] == id and position.last != index - 1
     if not answer and not is_repeat { answer = @is_safe(position, index) }
   }
 
@@ -151,32 +201,60 @@ fn Search.can_cover(edit self, take given: Position) -> Bool {
   answer
 }
 
+// Whether a bowler who is kept for last could still have that over.
+fn Search.can_finish(self, position: Position) -> Bool {
+  last = position.last else return true
+  finish = @finishes[position.overs][position.bowlers[last]]
+  finish.most_without_place > 0 or (finish.most > 0 and position.places > 0)
+}
+
 // Positions that differ only in who is who, or in what can't matter any more, become the same.
 // Those with the most to bowl come first, since a run is likeliest to be found by using them.
 fn Search.simplified(self, take given: Position) -> Position {
   outlooks = @outlooks[given.overs]
+  kept = given.last.map(index => outlooks[given.bowlers[index]].alike)
   var position = given
   position.bowlers.retain(id => outlooks[id].most > 0)
   for edit id in position.bowlers { id = outlooks[id].alike }
   position.bowlers.sort_by(id => (-Int(outlooks[id].most), id))
+  position.last = kept.map(id => position.bowlers.find(id) else panic("they can still finish"))
   position
 }
 
 // Whether, by some over, the bowlers couldn't have bowled enough even if they never clashed.
 fn Search.falls_short(self, position: Position) -> Bool {
+  shared_overs = position.overs - Int(position.last is not none)
   var overs = 1
-  while overs < position.overs {
+  while overs < shared_overs {
     most = @most_overs(position, overs)
     if most < overs { return true }
     overs = most + 1  // With more overs to bowl in, they can bowl at least as many.
   }
 
-  @most_overs(position, position.overs) < position.overs
+  @most_overs(position, shared_overs) < shared_overs
 }
 
+// These overs all come before any that a bowler is kept for.
 fn Search.most_overs(self, position: Position, overs: Int) -> Int {
   outlooks = @outlooks[overs]
   plain = position.bowlers.sum(id => Int(outlooks[id].most_without_place))
   extra = position.bowlers.sum(id => Int(outlooks[id].most)) - plain
-  plain + min(extra, position.places)
+  last = position.last else return plain + min(extra, position.places)
+
+  // The kept bowler has to hold an over back, and may need a place for it.
+  own = outlooks[position.bowlers[last]]
+  finish = @finishes[position.overs][position.bowlers[last]]
+  others_plain = plain - own.most_without_place
+  others_extra = extra - (own.most - own.most_without_place)
+  var most = 0
+  if finish.most_without_place > 0 {
+    most = min(own.most_without_place, finish.most_without_place - 1)
+      + min(others_extra, position.places)
+  }
+
+  if position.places > 0 {
+    most = max(most, min(own.most, finish.most - 1) + min(others_extra, position.places - 1))
+  }
+
+  others_plain + most
 }

@@ -36,6 +36,42 @@ test "a search that runs out of steps gives no answer" {
   }
 }
 
+const no_run = Run { safe: [], order: [] }
+
+test "a bowler who is kept for last may bowl earlier too, but holds an over back" {
+  expect run_ending_with(0, adults([1, 1, 2]), 0, 4, enough)
+    == Run { safe: [2], order: [2, 1, 2, 0] }
+  expect run_ending_with(0, adults([2, 2, 2]), 0, 5, enough)
+    == Run { safe: [0, 1, 2], order: [0, 1, 2, 1, 0] }
+}
+
+test "a run that ends with a bowler is whole, or there's none" {
+  expect run_ending_with(0, adults([1, 1, 3]), 0, 5, enough) == no_run
+  expect run_ending_with(0, adults([0, 9, 9]), 0, 5, enough) == no_run
+  expect run_ending_with(1, adults([1, 9]), 0, 4, enough) == no_run
+  expect run_ending_with(1, adults([1, 1]), 0, 1, enough) == Run { safe: [1], order: [1] }
+}
+
+test "a place is held back for the last over" {
+  bowlers = List.filled(2, candidate(Allowance { left: 1, needs_place: true })) + adults([1])
+  expect run_ending_with(1, bowlers, 1, 2, enough) == Run { safe: [2], order: [2, 1] }
+  expect run_ending_with(1, bowlers, 0, 2, enough) == no_run
+}
+
+test "a young bowler may have to keep a spell going to have the last over" {
+  rule = AgeRule { max_age: 13, spell: 5, day: 9 }
+  bowlers = adults([9, 9]) + [candidate(Allowance { left: 9, rule, spell: 3, missed: 2 })]
+  expect run_ending_with(2, bowlers, 0, 4, enough) == Run { safe: [2], order: [2, 0, 1, 2] }
+}
+
+test "a search for a last over that runs out of steps gives no answer" {
+  whole = run_ending_with(0, adults([2, 2, 3]), 0, 7, enough)
+  expect run_ending_with(0, adults([2, 2, 3]), 0, 7, 10) fails OutOfSteps {}
+  for max_steps in 0..300 {
+    expect (run_ending_with(0, adults([2, 2, 3]), 0, 7, max_steps) catch _ { whole }) == whole
+  }
+}
+
 // Tries every order, with nothing remembered and nothing ruled out.
 fn slow_run(bowlers: [Allowance], places: Int, overs: Int) -> Run {
   var best = Run { safe: [], order: [] }
@@ -73,5 +109,44 @@ test "the run is the one that trying every order finds" (seed: u64) {
     overs = 4 + rng.below(8)
     expect longest_run(bowlers.map(bowler => candidate(bowler)), places, u16(overs), enough)
       == slow_run(bowlers, places, overs)
+  }
+}
+
+// Tries every order of all the overs, and only looks at who has the last when it gets there.
+fn slow_run_ending_with(last: Int, bowlers: [Allowance], places: Int, overs: Int) -> Run {
+  var run = no_run
+  for index, bowler in bowlers {
+    left = if bowler.takes_place() { places - 1 } else { places }
+    if left < 0 or (overs == 1 and index != last) { continue }
+
+    var later = bowlers.map(each => each.after_missing())
+    later[index] = bowler.after_bowling() else continue
+    var order: List<Int> = [index]
+    if overs > 1 {
+      order += slow_run_ending_with(last, later, left, overs - 1).order
+    }
+
+    if order.size < overs { continue }
+
+    if run.safe.is_empty() { run.order = order }
+    run.safe.push(index)
+  }
+
+  run
+}
+
+test "the run that ends with a bowler is the one that trying every order finds" (seed: u64) {
+  var rng = random.new(seed)
+  for _ in 0..10 {
+    var bowlers = List.filled_by(2 + rng.below(4), _ => random_bowler(edit rng))
+    last = rng.below(bowlers.size)
+
+    // The search treats bowlers who are alike as one, which mustn't go for the kept one.
+    if rng.below(2) == 0 { bowlers[rng.below(bowlers.size)] = bowlers[last] }
+    places = rng.below(3)
+    overs = 1 + rng.below(11)
+    candidates = bowlers.map(bowler => candidate(bowler))
+    expect run_ending_with(last, candidates, places, u16(overs), enough)
+      == slow_run_ending_with(last, bowlers, places, overs)
   }
 }
