@@ -594,16 +594,34 @@ fn after_over(start: Match, name: Str, pace: Int) -> Match? {
 
 // Tries every order of the bowlers on the match itself.
 fn slow_plan(game: Match, next: [Text], bowlers: [Text], pace: Int, overs_left: Int) -> Plan {
-  var best = Plan { overs_left, safe_next: [], overs: [] }
+  var best = Plan { overs_left, covered: 0, safe_next: [], overs: [] }
   for bowler in next {
     later = after_over(game, bowler, pace) else continue
     overs = [PlannedOver { number: game.over().number, bowler }]
       + slow_plan(later, bowlers, bowlers, pace, overs_left - 1).overs
-    if overs.size > best.overs.size { best = Plan { overs_left, safe_next: [], overs } }
+    if overs.size > best.overs.size {
+      best = Plan { overs_left, covered: overs.size, safe_next: [], overs }
+    }
+
     if overs.size == best.overs.size { best.safe_next.push(bowler) }
   }
 
   best
+}
+
+// Every order in which the match accepts all the overs that are left, by the bowlers' preference.
+fn whole_runs(game: Match, next: [Text], bowlers: [Text], pace: Int) -> List<List<PlannedOver>> {
+  if game.phase is not :playing { return [[]] }
+
+  var runs = List<List<PlannedOver>>()
+  for bowler in next {
+    later = after_over(game, bowler, pace) else continue
+    for rest in whole_runs(later, bowlers, bowlers, pace) {
+      runs.push([PlannedOver { number: game.over().number, bowler }] + rest)
+    }
+  }
+
+  runs
 }
 
 // The innings is first cut to a few more overs, so that every order can be tried.
@@ -617,10 +635,19 @@ fn check_plan(edit rng: random.Rng, start: Match, model: Model) {
   bowlers.truncate(2 + rng.below(3))
   pace = 1 + rng.below(7)
   plan = game.plan(bowlers, pace)
+  plans_with_last = bowlers.map(last => game.plan(bowlers, pace, last: last))
 
   if game.phase is not :playing { game.record(:play) }
   next = if model.holder() is some(holder) { [holder] } else { bowlers }
-  expect plan == slow_plan(game, next, bowlers, pace, overs_left)
+  best = slow_plan(game, next, bowlers, pace, overs_left)
+  expect plan == best
+
+  whole = whole_runs(game, next, bowlers, pace)
+  for at, last in bowlers {
+    runs = whole.filter(run => run[overs_left - 1].bowler == last)
+    safe_with_last = next.filter(name => runs.any(run => run[0].bowler == name))
+    expect plans_with_last[at] == Plan { ..best, safe_with_last, overs: runs.first() else [] }
+  }
 }
 
 test "a plan is the best of every order that the match accepts" (setup: Setup, seed: u64) {

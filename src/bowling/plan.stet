@@ -14,25 +14,32 @@ pub const max_plan_overs = 1_000
 pub data PlannedOver { number: Int, bowler: Text }
 
 pub data Plan {
-  overs_left: Int,           // This counts an unfinished one.
-  safe_next: List<Text>,     // Everyone who can start a run as long as the plan's.
-  overs: List<PlannedOver>,  // The most in a row that can be covered, starting with this one.
+  overs_left: Int,        // This counts an unfinished one.
+  covered: Int,           // The most in a row that can be covered, starting with this one.
+  safe_next: List<Text>,  // Everyone who can start a run that long.
+  // If a bowler is kept for last, everyone who can start a run of all the overs that ends with
+  // them.
+  safe_with_last: List<Text>? = none,
+  overs: List<PlannedOver>,  // This is empty if a bowler is kept for last, and there's no such run.
 }
 
 pub type PlanRefusal =
   | repeated_bowler(Text)
   | not_fielding(Text)
+  | last_not_named(Text)
   | too_many_overs(limit: Int)
   | too_many_steps(limit: Int)
 
 // Of the longest runs of overs that these bowlers can bowl if play resumes now, gives the one that
 // takes the first of them that it can in each over. It's none if the innings has no limit, or no
-// overs left.
+// overs left. With `last`, it's chosen from the runs of all the overs that end with that bowler,
+// which takes a second search of up to `max_steps`.
 pub fn Match.plan(
   self,
   bowlers: [Text],
   pace: Pace = default_pace,
   max_steps: Int = default_max_steps,
+  last: Str? = none,
 ) -> Plan? fails PlanRefusal {
   claim if succeeds {
     (result is none) == (@limits.innings is none or @is_out_of_overs())
@@ -45,6 +52,11 @@ pub fn Match.plan(
   }
 
   named = @named_fielders(bowlers)
+  var kept: Int? = none
+  if last is some(name) {
+    kept = bowlers.find_where(each => each == name) else fail PlanRefusal.last_not_named(name)
+  }
+
   overs_left = (try @limits.innings) - @innings.completed.size
   if overs_left <= 0 { return none }
 
@@ -58,11 +70,26 @@ pub fn Match.plan(
     candidates.push(Candidate { if_bowling: allowance.spent, if_missing: allowance.spent })
   }
 
-  run = search.longest_run(candidates, places, u16(overs), max_steps) catch _ {
+  longest = search.longest_run(candidates, places, u16(overs), max_steps) catch _ {
     fail PlanRefusal.too_many_steps(max_steps)
   }
 
-  if run.order.size > max_plan_overs { fail PlanRefusal.too_many_overs(max_plan_overs) }
+  covered = longest.order.size
+  if covered > max_plan_overs { fail PlanRefusal.too_many_overs(max_plan_overs) }
+
+  run = match kept {
+    none => longest
+    some(_) if covered < overs_left => search.no_run
+    some(index) => search.run_ending_with(
+      index,
+      candidates,
+      places,
+      u16(overs),
+      max_steps,
+    ) catch _ {
+      fail PlanRefusal.too_many_steps(max_steps)
+    }
+  }
 
   first = @over().number
   planned = List.filled_by(run.order.size, i => PlannedOver {
@@ -72,7 +99,13 @@ pub fn Match.plan(
 
   if not @accepts(planned, pace) { panic("the search keeps to the match's rules") }
 
-  Plan { overs_left, safe_next: run.safe.map(index => names[index]), overs: planned }
+  Plan {
+    overs_left,
+    covered,
+    safe_next: longest.safe.map(index => names[index]),
+    safe_with_last: if kept is none { none } else { run.safe.map(index => names[index]) },
+    overs: planned,
+  }
 }
 
 fn Match.named_fielders(self, names: [Text]) -> List<Player> {

@@ -20,7 +20,8 @@ test "a bowler who is eligible may not be safe" {
   bowl_overs(edit game, "Dee Bea Dee")
   overs =
     [(4, "Cat"), (5, "Bea"), (6, "Cat")].map(((number, bowler)) => PlannedOver { number, bowler })
-  expect game.plan(names("Dee Bea Cat")) == Plan { overs_left: 3, safe_next: ["Cat"], overs }
+  expect game.plan(names("Dee Bea Cat"))
+    == Plan { overs_left: 3, covered: 3, safe_next: ["Cat"], overs }
 }
 
 test "there's no plan without overs to share out, but the names are still checked" {
@@ -42,7 +43,7 @@ test "a bowler who isn't named finishes their over, and bowls no other" {
 
   game.record(each(:injured("Eve"), :off("Eve", true)))
   expect order(game, "Eve Bea") == "Bea"
-  expect game.plan(names("Eve")) == Plan { overs_left: 6, safe_next: [], overs: [] }
+  expect game.plan(names("Eve")) == Plan { overs_left: 6, covered: 0, safe_next: [], overs: [] }
 }
 
 test "time owed has to be gone when the over starts, and part of an over is rounded down" {
@@ -72,4 +73,70 @@ test "a plan that's too long is refused, but not a short one in a long innings" 
   expect start_with(1001).plan(names("Bea Cat")) fails :too_many_overs(1000)
   expect order(start_with(Int.max_value(), per_bowler: 2), "Bea Cat") == "Bea Cat Bea Cat"
   expect start_with(20).plan(names("Ann Bea Cat"), max_steps: 50) fails :too_many_steps(50)
+}
+
+fn plan_with_last(game: Match, bowlers: Str, last: Str) -> Plan {
+  game.plan(names(bowlers), last: last) else panic("the innings has overs left")
+}
+
+fn order_with_last(game: Match, bowlers: Str, last: Str) -> Text {
+  plan_with_last(game, bowlers, last).overs.map(over => over.bowler).join(" ")
+}
+
+test "a bowler who is safe may not be safe with another kept for last" {
+  var game = start_with(6, per_bowler: 2)
+  bowl_overs(edit game, "Bea Dee")
+  plan = plan_with_last(game, "Bea Dee Cat", "Bea")
+  expect (plan.covered, plan.safe_next) == (4, names("Bea Cat"))
+  expect plan.safe_with_last == names("Cat")
+  expect order_with_last(game, "Bea Dee Cat", "Bea") == "Cat Dee Cat Bea"
+}
+
+test "a bowler who can't have the last over gets no plan, though the overs can be covered" {
+  var injured = start_with(3), owing = start_with(3), needed_sooner = start_with(5, per_bowler: 2)
+  injured.record(:injured("Bea"))
+  miss(edit owing, "Bea", 9)
+  bowl_overs(edit needed_sooner, "Bea Eve")
+
+  cases = [(injured, "Bea Cat Dee"), (owing, "Bea Cat Dee"), (needed_sooner, "Bea Cat")]
+  for (game, bowlers) in cases {
+    plain = game.plan(names(bowlers)) else panic("the innings has overs left")
+    expect plain.covered == 3
+    expect plan_with_last(game, bowlers, "Bea") == Plan { ..plain, safe_with_last: [], overs: [] }
+  }
+}
+
+test "a run that stops short doesn't count, even if it ends with the kept bowler" {
+  overs_left = each(5, 1001, Int.max_value())
+  expect plan_with_last(start_with(overs_left, per_bowler: 2), "Bea Cat", "Cat")
+    == Plan { overs_left, covered: 4, safe_next: names("Bea Cat"), safe_with_last: [], overs: [] }
+}
+
+test "a last over that has begun goes to whoever can finish it" {
+  var game = start_with(1)
+  bowl_balls(edit game, "Eve", 2)
+  expect order_with_last(game, "Bea Eve", "Eve") == "Eve"
+  expect order_with_last(game, "Bea Eve", "Bea") == ""
+
+  game.record(:injured("Eve"))
+  expect order_with_last(game, "Cat Bea Eve", "Eve") == ""
+  expect order_with_last(game, "Cat Bea Eve", "Bea") == "Bea"
+}
+
+test "only one of the plan's bowlers can be kept for last, even if there's no plan" {
+  var begun = start_with(6), finished = start_with(1)
+  bowl_balls(edit begun, "Eve", 1)
+  bowl_overs(edit finished, "Bea")
+  name = each("Eve", "Zoe", "Max", "")
+  for game in [begun, finished, start(Competition {})] {
+    expect game.plan(names("Bea Cat"), last: name) fails :last_not_named(name)
+  }
+
+  expect finished.plan(names("Bea Cat"), last: "Bea") is none
+  expect start(Competition {}).plan(names("Bea Cat"), last: "Bea") is none
+}
+
+test "a plan that keeps a bowler for last has the same limit on its length" {
+  expect order_with_last(start_with(1000), "Bea Cat", "Bea") == "Cat Bea ".repeat(500).trim()
+  expect start_with(1001).plan(names("Bea Cat"), last: "Bea") fails :too_many_overs(1000)
 }

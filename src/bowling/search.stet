@@ -11,6 +11,8 @@ pub data Candidate { if_bowling: Allowance?, if_missing: Allowance, takes_place:
 // longest run that takes the lowest index that it can in each over.
 pub data Run { safe: List<Int>, order: List<Int> }
 
+pub const no_run = Run { safe: [], order: [] }
+
 pub data OutOfSteps {}
 
 // An index into a search's states.
@@ -64,7 +66,7 @@ pub fn run_ending_with(
   position = Position { bowlers: search.add_states(candidates, overs), places, overs, last }
   search.add_outlooks(overs)
   search.add_finishes(overs)
-  if search.can_cover(position) { search.first_run(position) } else { Run { safe: [], order: [] } }
+  if search.can_cover(position) { search.first_run(position) } else { no_run }
 }
 
 // The overs have to be ones that can be covered.

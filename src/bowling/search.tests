@@ -36,8 +36,6 @@ test "a search that runs out of steps gives no answer" {
   }
 }
 
-const no_run = Run { safe: [], order: [] }
-
 test "a bowler who is kept for last may bowl earlier too, but holds an over back" {
   expect run_ending_with(0, adults([1, 1, 2]), 0, 4, enough)
     == Run { safe: [2], order: [2, 1, 2, 0] }

@@ -86,6 +86,7 @@ pub PlanRefusal is Shown {
     match self {
       :repeated_bowler(name) => "{name} is named twice"
       :not_fielding(name) => "{name} isn't on the fielding team"
+      :last_not_named(name) => "{name} can't bowl last, as they aren't one of the plan's bowlers"
       :too_many_overs(limit) => "a plan can't be longer than {limit.with_commas()} overs"
       :too_many_steps(limit) => "the search for a plan takes more than {limit.with_commas()} steps"
     }
