@@ -18,10 +18,12 @@ data Options {
   plan: Bool,           // add the overs bowled, and a plan for those that are left
   bowlers: List<Text>,  // a bowler for --plan, in order of preference (default: the fielding team)
   pace: Pace?,          // the minutes that an over takes in --plan (default: 4)
+  last: Text?,          // the bowler who has the last over of the innings in --plan
 }
   where at is not none or day is none, "--day needs --at",
     plan or bowlers.is_empty(), "--with needs --plan",
-    plan or pace is none, "--pace needs --plan"
+    plan or pace is none, "--pace needs --plan",
+    plan or last is none, "--last needs --plan"
 
 type Day = Int where it >= 1
 
@@ -30,7 +32,8 @@ Options is cli.Cli {
   scorebook as "SCOREBOOK",
   at as "--at HH:MM",
   bowlers as "--with NAME",
-  pace as "--pace N"
+  pace as "--pace N",
+  last as "--last NAME"
 }
 
 table FailureKind | exit_code: u8 {
@@ -74,11 +77,11 @@ fn read_cutoff(options: Options) -> Cutoff? {
 
 fn plan_report(game: Match, options: Options) -> Text {
   bowlers = if options.bowlers.is_empty() { game.fielders() } else { options.bowlers }
-  plan = game.plan(bowlers, options.pace else bowling.default_pace) catch e {
+  plan = game.plan(bowlers, options.pace else bowling.default_pace, last: options.last) catch e {
     fail Failure { kind: :bad_setup, message: e.text() }
   }
 
-  report.overs_and_plan(game, bowlers, plan)
+  report.overs_and_plan(game, bowlers, options.last, plan)
 }
 
 fn run(options: Options) {

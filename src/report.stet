@@ -15,9 +15,8 @@ pub fn who_may_bowl(game: Match) -> Text {
     }
   }
 
-  eligible = game.eligible()
   var text = "{heading(game)}\n\n"
-  text.add("May bowl: {if eligible.is_empty() { "nobody" } else { eligible.join(", ") }}\n")
+  text.add("May bowl: {names_text(game.eligible())}\n")
   if not excluded.is_empty() { text.add("May not bowl:\n{excluded}") }
   if not batters.is_empty() {
     text.add("Not until their team fields: {batters.join(", ")}\n")
@@ -30,8 +29,8 @@ pub fn who_may_bowl(game: Match) -> Text {
   text
 }
 
-// The bowlers are those that the plan was made for.
-pub fn overs_and_plan(game: Match, bowlers: [Text], plan: Plan?) -> Text {
+// The bowlers, and any who is kept for last, are those that the plan was made for.
+pub fn overs_and_plan(game: Match, bowlers: [Text], last: Str?, plan: Plan?) -> Text {
   var text = "Overs bowled:\n"
   for name in bowlers {
     figures = game.figures(name) catch _ { panic("the plan checked the names") }
@@ -41,12 +40,20 @@ pub fn overs_and_plan(game: Match, bowlers: [Text], plan: Plan?) -> Text {
   if game.extra_overs_left() is some(left) { text.add("Extra overs left: {left}\n") }
 
   found = plan else return text
-  text.add("Overs covered: {found.overs.size} of {found.overs_left}\n")
+  text.add("Overs covered: {found.covered} of {found.overs_left}\n")
+  if found.covered > 0 { text.add("Safe next: {names_text(found.safe_next)}\n") }
+  if last is some(name) and found.safe_with_last is some(safe) {
+    text.add("Safe with {name} last: {names_text(safe)}\n")
+  }
+
   if found.overs.is_empty() { return text }
 
-  text.add("Safe next: {found.safe_next.join(", ")}\n")
   text.add("Plan: {found.overs.map(over => "{over.number} {over.bowler}").join(", ")}\n")
   text
+}
+
+fn names_text(names: [Text]) -> Text {
+  if names.is_empty() { "nobody" } else { names.join(", ") }
 }
 
 fn figures_text(figures: Figures) -> Text {
