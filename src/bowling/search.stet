@@ -32,8 +32,13 @@ data Outlook {
 data Finish { most: u16 = 0, most_without_place: u16 = 0 }
 
 // The bowlers' states, the free places, the overs that are still to be covered, and the index of
-// any bowler who is kept for the last of them.
-data Position { bowlers: List<Id>, places: Int, overs: Int, last: Int? = none }
+// any bowler who is kept for the last of them. A search may keep millions, so they're small.
+data Position { bowlers: List<Id>, places: u16, overs: u16, last: u32? = none }
+
+// Each over takes one place at most, so any more make no difference.
+fn Position.new(take bowlers: List<Id>, places: Int, overs: u16, last: u32? = none) -> Position {
+  Position { bowlers, places: u16(min(places, overs)), overs, last }
+}
 
 type Search {
   states: List<State> = [],
@@ -47,7 +52,7 @@ type Search {
 pub fn longest_run(candidates: [Candidate], places: Int, overs: u16, max_steps: Int) -> Run
     fails OutOfSteps {
   var search = Search { steps_left: max_steps }
-  var position = Position { bowlers: search.add_states(candidates, overs), places, overs }
+  var position = Position.new(search.add_states(candidates, overs), places, overs)
   search.add_outlooks(overs)
   while not search.can_cover(position) { position.overs -= 1 }
   search.first_run(position)
@@ -63,7 +68,7 @@ pub fn run_ending_with(
   max_steps: Int,
 ) -> Run fails OutOfSteps {
   var search = Search { steps_left: max_steps }
-  position = Position { bowlers: search.add_states(candidates, overs), places, overs, last }
+  position = Position.new(search.add_states(candidates, overs), places, overs, u32(last))
   search.add_outlooks(overs)
   search.add_finishes(overs)
   if search.can_cover(position) { search.first_run(position) } else { no_run }
@@ -168,14 +173,14 @@ fn finish_of(state: State, later: [Finish], is_last: Bool) -> Finish {
 // Returns none if this bowler may not have the next over.
 fn Search.after(self, position: Position, index: Int) -> Position? {
   state = @states[position.bowlers[index]]
-  places = position.places - Int(state.takes_place)
+  places = Int(position.places) - Int(state.takes_place)
   if position.overs == 0 or places < 0 { return none }
   if position.overs == 1 and position.last is some(last) and index != last { return none }
 
   bowled = try state.bowled
   var bowlers = position.bowlers.map(id => @states[id].missed)
   bowlers[index] = bowled
-  Position { bowlers, places, overs: position.overs - 1, last: position.last }
+  Position { bowlers, places: u16(places), overs: position.overs - 1, last: position.last }
 }
 
 // Whether the overs can be covered, starting with this bowler.
@@ -219,13 +224,13 @@ fn Search.simplified(self, take given: Position) -> Position {
   position.bowlers.retain(id => outlooks[id].most > 0)
   for edit id in position.bowlers { id = outlooks[id].alike }
   position.bowlers.sort_by(id => (-Int(outlooks[id].most), id))
-  position.last = kept.map(id => position.bowlers.find(id) else panic("they can still finish"))
+  position.last = kept.map(id => u32(position.bowlers.find(id) else panic("they can finish")))
   position
 }
 
 // Whether, by some over, the bowlers couldn't have bowled enough even if they never clashed.
 fn Search.falls_short(self, position: Position) -> Bool {
-  shared_overs = position.overs - Int(position.last is not none)
+  shared_overs = Int(position.overs) - Int(position.last is not none)
   var overs = 1
   while overs < shared_overs {
     most = @most_overs(position, overs)

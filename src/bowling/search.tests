@@ -26,6 +26,7 @@ test "a run stops where the bowlers give out" {
 test "there are only as many extra overs as places" {
   bowlers = List.filled(3, candidate(Allowance { left: 1, needs_place: true }))
   expect longest_run(bowlers, 2, 20, enough) == Run { safe: [0, 1, 2], order: [0, 1] }
+  expect longest_run(bowlers, Int.max_value(), 3, enough).order == [0, 1, 2]
 }
 
 test "a search that runs out of steps gives no answer" {
