@@ -17,8 +17,7 @@ pub data Plan {
   overs_left: Int,        // This counts an unfinished one.
   covered: Int,           // The most in a row that can be covered, starting with this one.
   safe_next: List<Text>,  // Everyone who can start a run that long.
-  // If a bowler is kept for last, everyone who can start a run of all the overs that ends with
-  // them.
+  // With a bowler kept for last, all who can start a run of every over that ends with that one.
   safe_with_last: List<Text>? = none,
   overs: List<PlannedOver>,  // This is empty if a bowler is kept for last, and there's no such run.
 }
@@ -49,6 +48,18 @@ pub fn Match.plan(
     @accepts(plan.overs, pace)
       and @limits.innings is some(limit)
       and plan.overs_left == limit - @innings.completed.size
+  }
+
+  // A plan that keeps a bowler for last ends with them, and never stops short of the innings' end.
+  claim if succeeds and result is some(plan) and last is some(name) {
+    if plan.overs.last() is some(over) {
+      over.bowler == name and over.number == @limits.innings and plan.overs.size == plan.overs_left
+    }
+  }
+
+  claim if last is some(name) and not bowlers.any(bowler => bowler == name) { fails }
+  claim if succeeds and result is some(plan) and last is none {
+    plan.safe_with_last is none and plan.overs.size == plan.covered
   }
 
   named = @named_fielders(bowlers)

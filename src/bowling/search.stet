@@ -67,6 +67,10 @@ pub fn run_ending_with(
   overs: u16,
   max_steps: Int,
 ) -> Run fails OutOfSteps {
+  claim if succeeds and result.order.last() is some(index) {
+    index == last and result.order.size == overs
+  }
+
   var search = Search { steps_left: max_steps }
   position = Position.new(search.add_states(candidates, overs), places, overs, u32(last))
   search.add_outlooks(overs)
@@ -75,12 +79,22 @@ pub fn run_ending_with(
 }
 
 // The overs have to be ones that can be covered.
-fn Search.first_run(edit self, take start: Position) -> Run {
-  var position = start
+fn Search.first_run(edit self, start: Position) -> Run {
+  claim if succeeds { result.order.size == start.overs }
+  claim if succeeds and start.last is some(last) and result.order.last() is some(index) {
+    index == last
+  }
+
+  var position = copy start
   everyone = List.filled_by(position.bowlers.size, index => index)
   safe = everyone.filter(index => @is_safe(position, index))
   var order = List<Int>()
   while position.overs > 0 {
+    invariant order.size + position.overs == start.overs and position.last == start.last
+    invariant if position.overs == 0 and start.last is some(last) and order.last() is some(latest) {
+      latest == last
+    }
+
     index =
       everyone.find_where(each => @is_safe(position, each)) else panic("the overs can be covered")
     order.push(index)
