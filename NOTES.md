@@ -25,11 +25,12 @@
 10. Nobody starts an over past the plain limit without a free place, or ever starts a second one
     past it.
 11. Bowled at its pace, every ball of a plan is accepted.
-12. No order of a plan's bowlers covers more overs than it does, and a bowler is safe exactly when
-    starting with them covers as many. A search that would be too long is refused, never guessed.
+12. No order of a plan's bowlers covers more overs than it gives as covered, and a bowler is safe
+    exactly when starting with them covers as many. A search that would be too long is refused,
+    never guessed.
 13. A plan that keeps a bowler for last ends with that bowler, in the last over of the innings.
-14. Keeping a bowler for last changes only the plan's overs, and adds who is safe for that. Without
-    `--last`, no answer depends on it.
+14. `--last` only adds its own line and chooses the "Plan". Every other answer is the same with it
+    and without it.
 
 ## Other rules
 - A ball that wasn't allowed is refused, with the reasons, and the replay stops there.

@@ -68,11 +68,28 @@ Plan: 10 Bea, 11 Dee, 12 Bea, 13 Dee, 14 Bea, 15 Dee, 16 Bea, 17 Ann Lee
   rest of this one takes its share by fair balls, rounded down. Time owed has to be gone when that
   bowler's over starts.
 
+`--last NAME` keeps one of the plan's bowlers for the last over of the innings. They may bowl earlier
+overs too. With four overs left, of which Ann and Bea may have one each and Cat two, `--last Ann`
+gives this:
+
+```text
+Overs covered: 4 of 4
+Safe next: Ann, Bea, Cat
+Safe with Ann last: Cat
+Plan: 17 Cat, 18 Bea, 19 Cat, 20 Ann
+```
+
+The new line is everyone who can start a run of all the overs that are left, ending with Ann, and
+"Plan" is chosen from those runs. If there are none, the line says "nobody" and there's no "Plan".
+The lines above those two are the same as without `--last`.
+
 A plan is exact, or else it's refused with exit code 2. That happens if it would be longer than
 1,000 overs, or if its search takes more than 20,000,000 steps, which is a second or two. A step is
 one look at one bowler for one over. Eleven bowlers and 50 overs under ordinary age rules take a few
 milliseconds, and the hardest such case that we found takes under a tenth of a second. A search is
-longest when a few young bowlers with long rests can only just cover the overs.
+longest when a few young bowlers with long rests can only just cover the overs. `--last` adds a
+second search, with the same limit. It's usually as quick, but either can reach the limit when
+several bowlers owe hours and there's no over to spare.
 
 ### The competition's rules
 These are JSON, as in demo/juniors.json. A rule that's left out doesn't apply, except that time is
@@ -141,7 +158,9 @@ its `time` is none.
 
 `extra_overs_left()`, `figures(name)` and `plan(bowlers, pace)` give what `--plan` prints, and
 `fielders()` is its usual bowlers. `plan` returns none if the innings has no limit or no overs left,
-and fails with a `PlanRefusal`. Its `max_steps` changes the limit on the search.
+and fails with a `PlanRefusal`. Its `max_steps` changes the limit on the search. With `last: "Ann"`, the
+plan has `safe_with_last`, and its `overs` end with Ann, or are empty if no whole run does. Its
+`covered` and `safe_next` stay the same.
 
 ## What's proved, and what's tested
 These are proved of the library, for every competition and every order of events:
@@ -182,6 +201,8 @@ These are proved of the library, for every competition and every order of events
   break goes on or play resumes.
 - A player who is told to wait for both tomorrow and the next innings is still told the next innings
   once stumps are called.
+- If a plan that keeps a bowler for last has any overs, it has all that are left, and the innings'
+  last is that bowler's. A name that isn't one of its bowlers is refused.
 
 The claims are in src/bowling, on the functions that they're about. rules.stet defines their terms,
 and the proved*.stet files follow a match over any number of steps. They cover the calls that
@@ -195,6 +216,9 @@ The rest is only tested:
   and that its balls are accepted when they're spread through their overs. Plans of up to 7 overs
   are compared with trying every order on random matches, and the search alone up to 11 overs.
   Longer plans have example tests.
+- That a run which ends with the kept bowler is found whenever there is one, who is safe with them
+  last, which such run is the plan, and that the overs covered and "Safe next" don't change. These
+  are compared with every order in the same way.
 - That a player may bowl once their earliest return comes, whether a bowler who has left an over may
   still finish it, and that a return which is put off names all that it waits for: the next innings,
   the next day or both. Random matches are played on to check these.
