@@ -68,9 +68,9 @@ Plan: 10 Bea, 11 Dee, 12 Bea, 13 Dee, 14 Bea, 15 Dee, 16 Bea, 17 Ann Lee
   rest of this one takes its share by fair balls, rounded down. Time owed has to be gone when that
   bowler's over starts.
 
-`--last NAME` keeps one of the plan's bowlers for the last over of the innings. They may bowl earlier
-overs too. With four overs left, of which Ann and Bea may have one each and Cat two, `--last Ann`
-gives this:
+`--last NAME` keeps one of the plan's bowlers for the last over of the innings. They may bowl
+earlier overs too. With four overs left, of which Ann and Bea may have one each and Cat two, `--last
+Ann` gives this:
 
 ```text
 Overs covered: 4 of 4
@@ -158,8 +158,8 @@ its `time` is none.
 
 `extra_overs_left()`, `figures(name)` and `plan(bowlers, pace)` give what `--plan` prints, and
 `fielders()` is its usual bowlers. `plan` returns none if the innings has no limit or no overs left,
-and fails with a `PlanRefusal`. Its `max_steps` changes the limit on the search. With `last: "Ann"`, the
-plan has `safe_with_last`, and its `overs` end with Ann, or are empty if no whole run does. Its
+and fails with a `PlanRefusal`. Its `max_steps` changes the limit on the search. With `last: "Ann"`,
+the plan has `safe_with_last`, and its `overs` end with Ann, or are empty if no whole run does. Its
 `covered` and `safe_next` stay the same.
 
 ## What's proved, and what's tested
