@@ -163,7 +163,8 @@ the plan has `safe_with_last`, and its `overs` end with Ann, or are empty if no 
 `covered` and `safe_next` stay the same.
 
 ## What's proved, and what's tested
-These are proved of the library, for every competition and every order of events:
+The proofs are about the library. The command is only tested, from reading the files to printing the
+report. These are proved for every competition and every order of events:
 - Nobody bowls any part of two consecutive overs in an innings. A match keeps every over of an
   innings, through breaks and nights, until the next innings.
 - A ball is accepted exactly when play is on and its bowler is named as eligible. Any other event is
@@ -172,53 +173,56 @@ These are proved of the library, for every competition and every order of events
 - No ball is accepted from a player who is batting, off the field, injured or owing time, or if it
   would start an over beyond the innings' limit or their own. Only `fit` ends an injury, and only
   `on` ends an absence.
-- Nobody starts an over past the plain limit without a free place, or a second one past it. While
-  the limits stay the same, no more bowlers go past it than there are places, apart from those who
-  were past it already.
+- Nobody starts an extra over without a free place, or starts a second extra over. While the limits
+  stay the same, no more bowlers have one than there are places, unless too many had one already.
 - A player's figures are their overs in the innings, the day and the spell, and their limits. The
   extra overs left are the places that nobody holds.
 - Each reason for an exclusion is given exactly when it applies, with the right figures, and a
   player who has none is eligible.
 - Time owed is whole minutes, from 0 up to the cap. An absence adds up the minutes in which the
   player's team was fielding, and coming back charges them under the competition's grace and cap.
-  No event lowers what's owed. Waiting moves the clock, and lowers it by exactly the minutes that
-  the competition counts, and by none while the player is off.
+  What's owed goes down only as time passes, by exactly the minutes that the competition counts, and
+  never while the player is off.
 - Each player gets the youngest age rule that covers them. A young bowler's spell and day never go
   past its limits, and once a spell is full or broken they can't start an over until its rest is
   over.
 - Changing ends never resets a spell. A spell's count starts again exactly at stumps, in a long
-  break, or when the complete overs missed have reached its rest, which is at least three. Every
-  spell stays on the bowler's list.
-- If this innings goes on with no new break, injury, absence or limit, a player can't next bowl in
-  an over that their earliest return rules out. The return is empty exactly when they may bowl now.
-- A return for this innings says that it needs a place exactly when the player has reached the plain
-  limit.
+  break, or once the bowler has missed enough complete overs for its rest, which is at least three.
+  No spell is forgotten.
+- An earliest return never keeps a player waiting for nothing. If this innings goes on with no new
+  break, injury, absence or limit, their next over can't be one that it rules out. That it's never
+  too early is only tested.
+- A return says "now" exactly when the player may bowl now. A later one in this innings says that it
+  needs a place exactly when their next over would be an extra one.
 - A player can't bowl until the minutes in their return have counted. If they're back now and don't
   go off again, they then owe nothing.
 - A return has a time of day exactly when it's for this innings and today, the player owes time, and
-  play is on or the break counts. If they're on the field from now on, their team is still the one
-  to field and no new break begins, they work off the last of it at that very minute, whether the
-  break goes on or play resumes.
+  play is on or the break counts. They work off the last of it at that very minute, whether the
+  break goes on or play resumes. That supposes that they're on the field from now on, that their
+  team is still the one to field, and that no new break begins.
 - A player who is told to wait for both tomorrow and the next innings is still told the next innings
   once stumps are called.
-- If a plan that keeps a bowler for last has any overs, it has all that are left, and the innings'
-  last is that bowler's. A name that isn't one of its bowlers is refused.
+- When a bowler is kept for last, any plan that's given has all the overs that are left, and ends
+  with that bowler. Only one of the plan's bowlers can be kept. That "nobody" is right when no plan
+  is given is only tested.
 
 The claims are in src/bowling, on the functions that they're about. rules.stet defines their terms,
-and the proved*.stet files follow a match over any number of steps. They cover the calls that
-return: indexes and arithmetic that the compiler couldn't show to be safe are checked at run time.
+and the proved*.stet files follow a match over any number of steps. They're about the answers that
+are given, and don't prove that a call never panics, or that a plan is never refused without need.
+Indexes and arithmetic that the compiler couldn't show to be safe are checked at run time.
 
 That every ball of a plan is accepted is checked on every call. The plan is bowled on a copy of the
 match, with each over's balls at its start, and the library panics sooner than give one that fails.
+The check times the overs with the planner's own code, so that timing is only tested.
 
 The rest is only tested:
-- That no order covers more overs than a plan, who is safe, which of the longest runs is the plan,
-  and that its balls are accepted when they're spread through their overs. Plans of up to 7 overs
-  are compared with trying every order on random matches, and the search alone up to 11 overs.
-  Longer plans have example tests.
-- That a run which ends with the kept bowler is found whenever there is one, who is safe with them
-  last, which such run is the plan, and that the overs covered and "Safe next" don't change. These
-  are compared with every order in the same way.
+- That "Overs covered" is the most possible, that "Safe next" is right, and that "Plan" prefers the
+  bowlers in order and can be bowled at its pace. Plans of up to 7 overs are compared with trying
+  every order on random matches, and the search alone up to 11 overs. Longer plans have example
+  tests.
+- That `--last` finds a plan whenever there is one, names the right bowlers as safe, prefers them in
+  order, and leaves "Overs covered" and "Safe next" alone. These are compared with every order in
+  the same way.
 - That a player may bowl once their earliest return comes, whether a bowler who has left an over may
   still finish it, and that a return which is put off names all that it waits for: the next innings,
   the next day or both. Random matches are played on to check these.
