@@ -40,3 +40,41 @@ README.md or NOTES.md allows each of these, but each could hurt a user. I saw th
    later time. The scorer has to enter something false to go on. Should a breach be recordable?
 4. **Stepping on for a moment renews the grace.** With a grace of 8, `10:00 off Ann`, `10:08 on
    Ann`, `10:08 off Ann` and `10:16 on Ann` leave her owing nothing after 16 minutes away.
+
+## 2027-01-09, a second look
+I found no bug. The four gaps above are still open.
+
+### What I tried
+- 135,000 whole reports, word for word, against a new model in Python. That adds the heading, the
+  reasons and their figures, a return's time and its "but not in", the line about a long break and
+  "Overs bowled". Four in five used `--at`, with or without `--day`, and some ran past midnight.
+- 6,700 plans that cover 19 to 50 overs, with up to five bowlers, against a separate search that has
+  no shortcuts. Half had `--last`, and about half couldn't cover the innings. All agreed. Another
+  820 were too large for my search, and weren't compared.
+- A hunt of 83,000 runs for a plan that's refused, with 3 to 11 bowlers and up to 50 overs under
+  ordinary age rules. Nobody owed time, or one player up to two hours, or several up to 40 minutes.
+  None was refused. The slowest took 0.45 s, for four young bowlers with `--last`.
+- The demo's two files cut short at every byte, links, pipes, a folder, Windows line ends, UTF-16,
+  a byte order mark, repeated keys in the rules, repeated options, and `stumps` entered twice.
+- The library from another project: spells across a change of ends, a long break and stumps, a copy
+  for "what if", no bowlers, an empty name, and a `max_steps` of 0 or less.
+
+### For the owner to decide
+README.md or NOTES.md allows each of these, but each gives a wrong answer with no warning.
+
+5. **A shortened match goes back to its full limits in the second innings.** Give 20 overs and 4
+   each, with Hawks fielding first. After a late start, enter `10:00 limits 2 1` and play those two
+   overs. Then enter `10:30 innings Owls`, `10:30 play`, `10:30 over Yan` and `10:34 over Zoe`. Yan
+   may bowl a second over, in a third over of the innings. The same happens if rain falls between
+   the innings and `limits` comes just before the `innings` line. It's taken for the old innings and
+   dropped, unless that one had more overs than the new limit. Only `--plan` shows the limits in
+   force. Should `limits` be refused when no ball follows it in its innings, or the heading give
+   the limits?
+6. **`--at 1:30`, meant as the afternoon, clears everyone.** Give Ann a day of 2 overs, and let her
+   bowl both between 13:00 and 13:12. `--at 1:30` says that she may bowl, and only the heading's
+   "01:30, before play" shows why. The same slip in the scorebook, after 12:59, is refused. Should
+   a time before the first entry be refused too?
+7. **A comment can hide the entry after it.** Only a line feed ends a line. After `10:00 play`, put
+   `# Bea is hurt`, a lone carriage return or U+2028, and `10:05 injured Bea`. Some editors show two
+   lines, but the entry is skipped and Bea may bowl. That should be rare, as it needs text with
+   mixed line ends. Should such a comment be refused?
