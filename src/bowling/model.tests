@@ -286,7 +286,6 @@ fn Model.record(edit self, event: Event) {
       @innings += 1
       @fair_balls = 0
       @fielding = fielding
-      @limits = @setup.competition().overs
     }
   }
 

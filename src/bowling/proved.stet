@@ -47,6 +47,23 @@ spec fn remembers(overs: Innings, over: OverId, name: Str) -> Bool {
   1 <= over.number <= overs.completed.size and overs.completed[over.number - 1].bowlers.has(name)
 }
 
+// Revised limits hold until the next revision that's accepted, through any number of innings and
+// days.
+fn never_loses_revised_limits(take start: Match, revised: Limits, steps: [Step]) -> Bool {
+  claim result
+
+  var game = start
+  if not game.take_step(:event(:new_limits(revised))) { return true }
+
+  for step in steps {
+    invariant game.limits == revised
+
+    if game.take_step(step) and step is :event(:new_limits(_)) { return true }
+  }
+
+  game.limits == revised
+}
+
 // A player who is hurt or goes off doesn't bowl until the event that says they're fit or back.
 fn never_bowls_until_back(
   take start: Match,

@@ -19,6 +19,17 @@ fn never_overspends_places(take start: Match, name: Text, steps: [Step]) -> Matc
   game
 }
 
+// An innings starts with all the places that the limits gave before it, and nobody holds one.
+fn never_starts_an_innings_short_of_places(take start: Match, team: Text) -> Bool {
+  claim result
+
+  var game = start
+  places = game.limits.places
+  if not game.take_step(:event(:new_innings(team))) { return true }
+
+  (game.extra_overs_left() else 0) == places
+}
+
 fn Match.take_step_within_limits(edit self, step: Step) {
   proved require step is not :event(:new_limits(_) | :new_innings(_))
 

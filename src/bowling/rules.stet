@@ -280,11 +280,11 @@ spec fn is_unstarted(overs: Innings) -> Bool {
   overs.completed.is_empty() and overs.current.bowlers.is_empty() and overs.balls == 0
 }
 
-// An innings has one fielding team, and the competition's limits until they're revised.
+// An innings has one fielding team, and only a revision changes the limits.
 spec fn follows_terms(event: Event, before: Match, after: Match) -> Bool {
   match event {
     :new_limits(limits) => after.limits == limits and after.fielding == before.fielding
-    :new_innings(team) => after.limits == before.competition.overs and after.fielding == team
+    :new_innings(team) => after.limits == before.limits and after.fielding == team
     else => after.limits == before.limits and after.fielding == before.fielding
   }
 }
