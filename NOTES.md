@@ -31,6 +31,7 @@
 13. A plan that keeps a bowler for last ends with that bowler, in the last over of the innings.
 14. `--last` only adds its own line and chooses the "Plan". Every other answer is the same with it
     and without it.
+15. Once the limits are revised, only another revision changes them.
 
 ## Other rules
 - A ball that wasn't allowed is refused, with the reasons, and the replay stops there.
@@ -65,8 +66,8 @@
   Rest never puts a return for tomorrow off to the next innings, since the night ends it.
 - A bowler who leaves an over unfinished is given a return for an over after the next, and is told
   too that they may finish this one if they're ready before anyone takes it on.
-- Revised limits last for one innings, and so do their places. Each revision replaces the last, and
-  who holds a place is worked out afresh from the overs bowled.
+- Each revision replaces the last, places and all, and who holds a place is worked out afresh from
+  the overs bowled in the innings.
 - A bowler who is several overs past the plain limit holds one place. If the limits give no places,
   nobody holds one, and everyone's limit is the plain one.
 - Only the scorebook gives places. The rules file refuses them.

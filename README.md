@@ -118,9 +118,13 @@ such as `14:05`, and then one of these events. Play that runs past midnight goes
 | `off NAME`, `off-excused NAME`, `on NAME` | A player leaves the field or comes back. An absence that the umpires excuse costs nothing |
 | `injured NAME`, `fit NAME` | A player can't bowl, or can again |
 | `interval`, `stoppage` | A scheduled break, or an unscheduled one such as for rain |
-| `limits INNINGS BOWLER PLACES` | Revised limits on this innings' overs. The first two are each a number or `none`. PLACES is how many bowlers may have one over more than BOWLER, and is 0 if left out |
+| `limits INNINGS BOWLER PLACES` | Revised limits on an innings' overs, from now on. The first two are each a number or `none`. PLACES is how many bowlers may have one over more than BOWLER, and is 0 if left out |
 | `innings TEAM` | The innings ends, and TEAM will field in the next, which starts with `play` |
 | `stumps` | The day ends, and the times that follow are the next day's |
+
+Revised limits and their places stay in force, in later innings too, until the next `limits` line.
+Every place is free again when an innings starts. A `limits` line is refused if the present innings
+has already begun more overs than it allows, so enter such a line after `innings`.
 
 After `limits 23 4 3`, anyone who has bowled any part of a fifth over holds one of the three places,
 even from before the revision, and even if there are too few. A bowler's limit is 5 if they hold a
@@ -173,6 +177,8 @@ report. These are proved for every competition and every order of events:
 - No ball is accepted from a player who is batting, off the field, injured or owing time, or if it
   would start an over beyond the innings' limit or their own. Only `fit` ends an injury, and only
   `on` ends an absence.
+- Only a revision changes the limits, through any number of innings and days. Every place is free
+  when an innings starts.
 - Nobody starts an extra over without a free place, or starts a second extra over. While the limits
   stay the same, no more bowlers have one than there are places, unless too many had one already.
 - A player's figures are their overs in the innings, the day and the spell, and their limits. The

@@ -42,7 +42,7 @@ pub type Event =
   | interval                     // A scheduled break, such as tea or drinks.
   | stoppage                     // An unscheduled one, such as for rain.
   | stumps                       // The day ends, and the clock starts again on the next.
-  | new_limits(Limits)           // For this innings only, as when rain has shortened it.
+  | new_limits(Limits)           // As when rain shortens the match. They last until the next.
   | new_innings(fielding: Text)  // The old one ends, and there's a break until `play`.
 
 // One reason why a player may not bowl the next ball.
@@ -88,7 +88,7 @@ pub type Match {
   teams: [Text; 2],
   players: List<Player>,
   innings: Innings,
-  limits: Limits,  // The competition's, unless they were revised for this innings.
+  limits: Limits,  // The competition's, until they're revised.
   pub readonly fielding: Text,
   pub readonly day: Int = 1,
   pub readonly now: Time = 0,
@@ -484,7 +484,6 @@ fn Match.start_innings(edit self, fielding: Str) {
   if not @teams.has(fielding) { fail Refusal.unknown_team(fielding) }
 
   @innings = Innings.new(@innings.number + 1)
-  @limits = @competition.overs
   @fielding = fielding
   @leave_field()
 }

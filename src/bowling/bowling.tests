@@ -87,7 +87,11 @@ test "a bowler who is past a revised limit may finish the over, and no more" {
 
   game.record(:new_innings("Owls"))
   game.record(:play)
-  bowl_overs(edit game, "Yan Zoe Yan")
+  bowl_overs(edit game, "Yan Zoe")
+  expect game.record(:ball("Yan", :fair)) fails :may_not_bowl("Yan", [:innings_limit(1)])
+
+  game.record(:new_limits(Limits { innings: 20, per_bowler: 4 }))
+  bowl_overs(edit game, "Yan")
 }
 
 test "each place gives one bowler one over more" {
@@ -109,7 +113,7 @@ test "each place gives one bowler one over more" {
   expect game.eligible() == ["Cat"]
 
   game.record(:new_innings("Hawks"))
-  expect game.extra_overs_left() is none
+  expect game.extra_overs_left() == 2
 }
 
 test "overs from before a revision hold places, even if there are too few" {

@@ -11,7 +11,7 @@ pub type Minutes = Int where it >= 0
 pub data Limits { innings: OverLimit? = none, per_bowler: OverLimit? = none, places: Places = 0 }
   where places == 0 or per_bowler is not none
 
-// Places come with a shortened innings, so a competition's file doesn't have them.
+// Places come with a shortened match, so a competition's file doesn't have them.
 pub Limits is Json { skip places }
 
 // The wait that's owed for leaving the field. Time spent fielding always works it off.
