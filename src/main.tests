@@ -769,6 +769,52 @@ test "limits that an innings has gone past are entered after the next one starts
   })
 }
 
+const two_a_day = `{"age_rules": [{"max_age": 13, "spell": 2, "day": 2}]}`
+const afternoon = "13:00 play\n13:00 over Ann\n13:04 over Bea\n13:08 over Ann\n13:12 over Bea\n"
+
+test "--at is refused before the first entry of its day" with scenarios {
+  two_days = three_each + "10:00 play\n10:00 over Cat\n10:04 stumps\n" + afternoon
+  with_tool(() => {
+    for (book, options, first) in [
+      (three_each + afternoon, "--at 1:30", "day 1, at 13:00"),
+      (three_each + afternoon, "--at 12:59 --plan", "day 1, at 13:00"),
+      (two_days, "--at 11:30 --day 2", "day 2, at 13:00"),
+      (two_days, "--at 11:30", "day 2, at 13:00"),
+      (two_days, "--at 9:59 --day 1", "day 1, at 10:00"),
+    ] {
+      expect run_with(two_a_day, book, options)
+        == failure(2, "--at is before the first entry of {first} on the 24-hour clock")
+    }
+  })
+}
+
+test "--at may be the first entry's own minute, in a book with Windows line ends" with scenarios {
+  book = (three_each + "# Play starts after lunch.\n" + afternoon).replace("\n", "\r\n")
+  stdout = """
+    Day 1, 13:00, in play. Hawks have bowled 1.0 overs of innings 1.
+
+    May bowl: Bea, Cat
+    May not bowl:
+      Ann bowled in the last over.
+        Earliest: over 3.
+    Not until their team fields: Xia, Yan, Zoe
+
+    """
+
+  with_tool(() => {
+    expect run_with(two_a_day, book, "--at 13:00") == CommandResult { stdout }
+  })
+}
+
+test "--at may be any time on a day with no entries" with scenarios {
+  with_tool(() => {
+    expect run_with(two_a_day, three_each, "--at 1:30").stdout
+      .starts_with("Day 1, 01:30, before play. ")
+    expect run_with(two_a_day, three_each + afternoon + "18:00 stumps", "--at 1:30 --day 2").stdout
+      .starts_with("Day 2, 01:30, before play. ")
+  })
+}
+
 test "the largest figures that the rules can hold cause no overflow" with scenarios {
   largest = """
     \{
