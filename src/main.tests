@@ -815,6 +815,41 @@ test "--at may be any time on a day with no entries" with scenarios {
   })
 }
 
+// Each entry is the minutes since the last, or since midnight, and whether it ends the day.
+type Wait = Int where 0 <= it <= 500
+type Entries = List<(Wait, Bool)> where it.size <= 4
+
+test "a report for --at never leaves out all of its day's entries" (
+  entries: Entries,
+  time: bowling.Time,
+) with scenarios {
+  var book = copy teams, times = List<(Int, Int)>(), day = 1, now = 0
+  for (minutes, is_stumps) in entries {
+    now += minutes
+    book.add("{bowling.clock_text(now)} {if is_stumps { "stumps" } else { "interval" }}\n")
+    times.push((day, now))
+    if is_stumps { (day, now) = (day + 1, 0) }
+  }
+
+  last_day = times.last()?.0 else 1
+  with_tool(() => {
+    for asked in 1..=day {
+      first = times.filter(entry => entry.0 == asked).map(entry => entry.1).min() else 0
+      for at in [Int(time), max(first - 1, 0), first] {
+        options = "--at {bowling.clock_text(at)}"
+        answer = run_with("\{}", book, "{options} --day {asked}")
+        if asked == last_day { expect run_with("\{}", book, options) == answer }
+        if at < first {
+          expect (answer.exit_code, answer.stdout) == (2, "")
+          expect answer.stderr.contains(bowling.clock_text(first))
+        } else {
+          expect answer.exit_code == 0 and answer.stdout.contains("May bowl: Ann, Bea\n")
+        }
+      }
+    }
+  })
+}
+
 test "the largest figures that the rules can hold cause no overflow" with scenarios {
   largest = """
     \{
