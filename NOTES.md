@@ -84,3 +84,5 @@
   bowler who isn't named can't be kept for last, even if they have to finish the present over.
 - With `--at`, later entries have to be readable and in order, but aren't checked against the rules.
   A time after stumps gives the answer for the start of the next day.
+- Any line with a time is an entry, so a day's first may be `limits` or even `stumps`. If `--at` is
+  too early and the scorebook has a fault too, it's the fault that's reported.

@@ -30,6 +30,11 @@ If this break lasts until 11:20, everyone will have rested.
 The answer is for the next ball, at the time of the last entry. In a break, it's as if play resumed
 then. `--at 11:20` asks about another time, earlier or later, and `--day 2` with it names the day.
 
+Times are on the 24-hour clock. An `--at` that's earlier than the first entry of its day is refused,
+which catches `--at 1:30` meant as 13:30. That check can't catch every such slip: if the day's first
+entry is at 9:00, `--at 9:30` is answered for the morning, even if you meant 21:30. Any time is
+answered on a day that has no entries yet.
+
 In a break that works nothing off, nobody knows when a player will be free, so their return has no
 time of day, and says "after working off 19 minutes" instead. That's an interval or a stoppage that
 the competition doesn't count, going by which it is at the time asked about, and always the time

@@ -88,8 +88,13 @@ fn run(options: Options) {
   cutoff = read_cutoff(options)
   competition = read_competition(options.rules)
   text = read_scorebook(options.scorebook)
-  game = Scorebook.parse(text).replay(competition, until: cutoff) catch e {
+  book = Scorebook.parse(text) catch e { fail Failure { kind: :bad_scorebook, message: e.text() } }
+  game = book.replay(competition, until: cutoff) catch e {
     fail Failure { kind: :bad_scorebook, message: e.text() }
+  }
+
+  if cutoff is some(asked) {
+    book.check_cutoff(asked) catch e { fail Failure { kind: :bad_setup, message: e.text() } }
   }
 
   var answer = report.who_may_bowl(game)

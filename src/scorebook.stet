@@ -148,11 +148,24 @@ fn parse_limit(word: Str) -> OverLimit? {
 // A time in the match. The day is that of the last entry, unless it's given.
 pub data Cutoff { day: Int?, time: Time }
 
+fn Scorebook.day_of(self, cutoff: Cutoff) -> Int { cutoff.day else @entries.last()?.day else 1 }
+
+// A cutoff before its day's first entry is likely to be a slip, such as 1:30 for 13:30, and a
+// replay up to it would leave out all of that day's overs.
+pub fn Scorebook.check_cutoff(self, cutoff: Cutoff) {
+  day = @day_of(cutoff)
+  if @entries.first_where(entry => entry.day == day) is some(first) and cutoff.time < first.time {
+    time = bowling.clock_text(first.time)
+    message = "--at is before the first entry of day {day}, at {time} on the 24-hour clock"
+    fail Problem { line: none, message }
+  }
+}
+
 // Replays every entry, or those up to and including the cutoff. If the cutoff is later than the
 // last entry, whatever was happening then is taken to have gone on.
 pub fn Scorebook.replay(self, competition: Competition, until: Cutoff? = none) -> Match {
   cutoff = until else return @replay_entries(competition, @entries)
-  day = cutoff.day else @entries.last()?.day else 1
+  day = @day_of(cutoff)
   count =
     @entries.find_where(entry => (entry.day, entry.time) > (day, cutoff.time)) else @entries.size
   var game = @replay_entries(competition, @entries[..count])
