@@ -850,6 +850,17 @@ test "a report for --at never leaves out all of its day's entries" (
   })
 }
 
+test "two lines that are joined by a lone carriage return are refused" with scenarios {
+  message = "there's a line break inside the line, and only a line feed can end one"
+  with_tool(() => {
+    book = three_each + "10:00 play\n# Bea is hurt\r10:05 injured Bea\n"
+    expect run_with("\{}", book, "") == failure(1, "line 10: {message}")
+    expect run_with("\{}", book, "--at 10:00") == failure(1, "line 10: {message}")
+    expect run_with("\{}", three_each.replace("Ann\n", "Ann\r"), "")
+      == failure(1, "line 2: {message}")
+  })
+}
+
 test "the largest figures that the rules can hold cause no overflow" with scenarios {
   largest = """
     \{
