@@ -197,6 +197,60 @@ test "a problem names its line" {
   }
 }
 
+// Each of these starts a new line in some editor.
+table LineBreak       | written: Str {
+  line_feed           | "\n"
+  windows             | "\r\n"
+  carriage_return     | "\r"
+  vertical_tab        | "\u{b}"
+  form_feed           | "\u{c}"
+  next_line           | "\u{85}"
+  line_separator      | "\u{2028}"
+  paragraph_separator | "\u{2029}"
+}
+
+const shown_lines: List<Text> = [
+  "# The final",
+  "team Hawks",
+  "player 13 Ann",
+  "player adult Bea",
+  "team Owls",
+  "player adult Zoe",
+  "10:00 play",
+  "# Bea is hurt",
+  "10:05 injured Bea",
+  "#",
+  "# Ann opens",
+  "10:06 over Ann",
+]
+
+// What may come between two lines that an editor shows. Each break may have spaces after it.
+type Between = List<(LineBreak, Bool)> where 1 <= it.size <= 3
+
+test "every line that an editor shows is read, or else the scorebook is refused" (
+  between: Between,
+) {
+  gap = between
+    .map(((kind, is_padded)) => "{kind.written}{if is_padded { " \t" } else { "" }}")
+    .join("")
+  plain = Scorebook.parse(shown_lines.join("\n")).replay(Competition {})
+  for count in 1..shown_lines.size {
+    text = shown_lines[..count].join("\n") + gap + shown_lines[count..].join("\n")
+    if not gap.contains("\n") {
+      expect problem_in(text).starts_with("line {count}: ")
+    } else if not problem_in(text).ends_with("there's a control character in the line") {
+      expect Scorebook.parse(text).replay(Competition {}) == plain
+    }
+  }
+}
+
+test "a line break with text on only one side hides nothing, and is let through" {
+  line_break = each(LineBreak.all).written
+  spaces = each("", " \t")
+  expect problem_in(teams + "# A comment{line_break}{spaces}\n10:00 play\n") == "none"
+  expect problem_in(teams + "{spaces}\r10:00 play\r{spaces}\r\n\u{c}# A comment\r") == "none"
+}
+
 test "a damaged scorebook never causes a panic" (position: u16, new_byte: u8?) {
   var bytes = copy (teams + "9:00 play\n9:01 over Bea\n9:05 off Cat\n9:09 limits 2 1\n").bytes
   index = Int(position) % bytes.size
