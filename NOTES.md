@@ -32,6 +32,7 @@
 14. `--last` only adds its own line and chooses the "Plan". Every other answer is the same with it
     and without it.
 15. Once the limits are revised, only another revision changes them.
+16. A comment never hides an entry.
 
 ## Other rules
 - A ball that wasn't allowed is refused, with the reasons, and the replay stops there.
@@ -82,6 +83,8 @@
 - If the last over has begun, it's the kept bowler's only if they can finish it.
 - The name after `--last` is checked even when there's no plan, as those after `--with` are. A
   bowler who isn't named can't be kept for last, even if they have to finish the present over.
+- White space doesn't count as text beside a stray line break. Outside a comment, any such break but
+  a carriage return or a form feed is still refused, as a control character.
 - With `--at`, later entries have to be readable and in order, but aren't checked against the rules.
   A time after stumps gives the answer for the start of the next day.
 - Any line with a time is an entry, so a day's first may be `limits` or even `stumps`. If `--at` is

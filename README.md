@@ -115,6 +115,10 @@ It's text, as in demo/match.txt. First come two `team NAME` lines, each followed
 players may share a name, and a line that starts with `#` is a comment. Every other line is a time,
 such as `14:05`, and then one of these events. Play that runs past midnight goes on with `24:00`.
 
+A line ends with a line feed, or with a Windows line end. Any line, comment or not, that has text on
+both sides of another kind of line break is a fault, even after `--at`'s time. Those breaks are a
+lone carriage return, a vertical tab, a form feed, U+0085, U+2028 and U+2029.
+
 | Event | Meaning |
 |-|-|
 | `play` | Play starts or resumes |

@@ -1,5 +1,6 @@
 // Reads a scorebook, which has the two teams and then a line for each event, and replays it.
 
+import unicode
 import ./bowling/bowling { Competition, Event, Limits, Match, Member, OverLimit, Team, Time }
 
 // `over` stands for as many fair balls as it takes to complete the over.
@@ -25,10 +26,14 @@ fn mistake(message: Str) -> Mistake { Mistake { message } }
 pub fn Scorebook.parse(text: Str) -> Scorebook {
   var teams = List<Team>(), entries = List<Entry>(), day = 1
   for index, line in text.trim_prefix("\u{feff}").lines() {
-    words = line.words().list()
-    if words.is_empty() or words[0].starts_with("#") { continue }
-
     {
+      if hides_a_line(line) {
+        fail mistake("there's a line break inside the line, and only a line feed can end one")
+      }
+
+      words = line.words().list()
+      if words.is_empty() or words[0].starts_with("#") { continue }
+
       if words.any(word => word.chars.any(c => c.is_unsafe_to_print())) {
         fail mistake("there's a control character in the line")
       }
@@ -59,6 +64,13 @@ pub fn Scorebook.parse(text: Str) -> Scorebook {
 
   [fielding, batting] = teams else fail Problem { line: none, message: "a match needs two teams" }
   Scorebook { fielding, batting, entries }
+}
+
+// An editor may show a new line at any of these breaks. They're all white space, so one that's left
+// after trimming has text on both sides.
+fn hides_a_line(line: Str) -> Bool {
+  unicode.trim(line).chars
+    .any(c => c is '\r' | '\u{b}' | '\u{c}' | '\u{85}' | '\u{2028}' | '\u{2029}')
 }
 
 fn add_to_teams(edit teams: List<Team>, words: [Str]) {
