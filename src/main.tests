@@ -861,6 +861,30 @@ test "two lines that are joined by a lone carriage return are refused" with scen
   })
 }
 
+test "a plan that's too long leaves the report and the figures" with scenarios {
+  book = three_each + "10:00 play\n10:00 over Bea\n"
+  stdout = """
+    Day 1, 10:00, in play. Hawks have bowled 1.0 overs of innings 1.
+
+    May bowl: Ann, Cat
+    May not bowl:
+      Bea bowled in the last over.
+        Earliest: over 3.
+    Not until their team fields: Xia, Yan, Zoe
+
+    Overs bowled:
+      Ann: innings 0
+      Bea: innings 1
+      Cat: innings 0
+
+    """
+
+  with_tool(() => {
+    expect run_with(`{"overs": {"innings": 1500}}`, book, "--plan")
+      == CommandResult { ..failure(2, "a plan can't be longer than 1,000 overs"), stdout }
+  })
+}
+
 test "the largest figures that the rules can hold cause no overflow" with scenarios {
   largest = """
     \{

@@ -86,3 +86,41 @@ code=0
 test "$code" = 2
 test ! -s out
 grep -qF 'the search for a plan takes more than 20,000,000 steps' err
+
+# Two bowlers owe hours, and only the search for --last is too long. Every other line is printed.
+cat > rules.json <<'END'
+{"overs": {"innings": 50, "per_bowler": 5},
+ "age_rules": [{"max_age": 11, "spell": 2, "day": 4}, {"max_age": 13, "spell": 4, "day": 8}]}
+END
+match 13 11 adult 11 adult adult 11 11 adult 13 11
+printf '10:00 off P1\n10:00 off P2\n12:30 on P1\n12:30 on P2\n' >> match.txt
+code=0
+"$PROGRAM" rules.json match.txt --plan --last P8 > out 2> err || code=$?
+test "$code" = 2
+grep -qF 'the search for a plan takes more than 20,000,000 steps' err
+diff - out <<'END'
+Day 1, 12:30, in play. Hawks have bowled 0.0 overs of innings 1.
+
+May bowl: P3, P4, P5, P6, P7, P8, P9, P10, P11
+May not bowl:
+  P1 owes 150 minutes.
+    Earliest: 15:00.
+  P2 owes 150 minutes.
+    Earliest: 15:00.
+Not until their team fields: Zoe
+
+Overs bowled:
+  P1: innings 0 of 5, day 0 of 8, spell 0 of 4
+  P2: innings 0 of 5, day 0 of 4, spell 0 of 2
+  P3: innings 0 of 5
+  P4: innings 0 of 5, day 0 of 4, spell 0 of 2
+  P5: innings 0 of 5
+  P6: innings 0 of 5
+  P7: innings 0 of 5, day 0 of 4, spell 0 of 2
+  P8: innings 0 of 5, day 0 of 4, spell 0 of 2
+  P9: innings 0 of 5
+  P10: innings 0 of 5, day 0 of 8, spell 0 of 4
+  P11: innings 0 of 5, day 0 of 4, spell 0 of 2
+Overs covered: 50 of 50
+Safe next: P3, P4, P5, P6, P7, P8, P9, P10, P11
+END
