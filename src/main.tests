@@ -885,6 +885,46 @@ test "a plan that's too long leaves the report and the figures" with scenarios {
   })
 }
 
+// Between them, these give no plan, a whole one, a short one, and each kind of refusal.
+table Terms | written: Str {
+  no_limit  | `{}`
+  short     | `{"overs": {"innings": 6, "per_bowler": 2}}`
+  too_few   | `{"overs": {"innings": 1500, "per_bowler": 2}}`
+  too_long  | `{"overs": {"innings": 1500}}`
+  too_hard  | `{"overs": {"innings": 1500}, "age_rules": [{"max_age": 13, "spell": 99, "day": 999}]}`
+}
+
+type Hawk = ann | bea | cat
+type Hawks = List<Hawk> where it.size <= 3
+
+fn Hawk.written(self) -> Str { ["Ann", "Bea", "Cat"][Int(self)] }
+
+fn lines_before_plan(stdout: Str) -> List<Str> {
+  stdout.lines()
+    .filter(line => not line.starts_with("Safe with ") and not line.starts_with("Plan: "))
+}
+
+test "a plan only adds to the report, and --last only to the plan" (
+  terms: Terms,
+  off: Hawks,
+  others: Hawks,
+  last: Hawk,
+  pace: Pace,
+) with scenarios {
+  leaving = Set.of(off).map(hawk => "10:00 off {hawk.written()}\n")
+  book = three_each + "10:00 play\n" + leaving.join("")
+  named = Set.of(others + [last]).map(hawk => "--with {hawk.written()}")
+  options = "--plan --pace {pace} {named.join(" ")}"
+  with_tool(() => {
+    usual = run_with(terms.written, book, "")
+    planned = run_with(terms.written, book, options)
+    kept = run_with(terms.written, book, "{options} --last {last.written()}")
+    expect usual.exit_code == 0
+    expect planned.stdout.starts_with("{usual.stdout}\nOvers bowled:\n")
+    expect lines_before_plan(kept.stdout) == lines_before_plan(planned.stdout)
+  })
+}
+
 test "the largest figures that the rules can hold cause no overflow" with scenarios {
   largest = """
     \{
