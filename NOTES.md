@@ -30,9 +30,10 @@
     never guessed.
 13. A plan that keeps a bowler for last ends with that bowler, in the last over of the innings.
 14. `--last` only adds its own line and chooses the "Plan". Every other answer is the same with it
-    and without it.
+    and without it, even if its search is refused.
 15. Once the limits are revised, only another revision changes them.
 16. A comment never hides an entry.
+17. Asking for a plan with good names and options never loses or changes the answer to who may bowl.
 
 ## Other rules
 - A ball that wasn't allowed is refused, with the reasons, and the replay stops there.
@@ -83,6 +84,7 @@
 - If the last over has begun, it's the kept bowler's only if they can finish it.
 - The name after `--last` is checked even when there's no plan, as those after `--with` are. A
   bowler who isn't named can't be kept for last, even if they have to finish the present over.
+- If a plan is refused and the output is lost too, the exit code is 3.
 - White space doesn't count as text beside a stray line break. Outside a comment, any such break but
   a carriage return or a form feed is still refused, as a control character.
 - With `--at`, later entries have to be readable and in order, but aren't checked against the rules.

@@ -96,6 +96,11 @@ longest when a few young bowlers with long rests can only just cover the overs. 
 second search, with the same limit. It's usually as quick, but either can reach the limit when
 several bowlers owe hours and there's no over to spare.
 
+A plan that's refused for its length or its steps still prints the usual report, "Overs bowled" and
+any "Extra overs left", before the message. If only the search for `--last` was refused, it prints
+"Overs covered" and "Safe next" too. There's no "Safe with" line and no "Plan". A bad name or option
+prints no report.
+
 ### The competition's rules
 These are JSON, as in demo/juniors.json. A rule that's left out doesn't apply, except that time is
 owed even with no `time_owed`. If the competition has no such rule, set `time_owed.cap` to 0.
@@ -173,7 +178,9 @@ its `time` is none.
 `fielders()` is its usual bowlers. `plan` returns none if the innings has no limit or no overs left,
 and fails with a `PlanRefusal`. Its `max_steps` changes the limit on the search. With `last: "Ann"`,
 the plan has `safe_with_last`, and its `overs` end with Ann, or are empty if no whole run does. Its
-`covered` and `safe_next` stay the same.
+`covered` and `safe_next` stay the same. `attempt_plan` takes the same arguments, and fails only for
+a bad name. If a search is too long, it returns the `refusal` with as much of the `plan` as doesn't
+depend on that search.
 
 ## What's proved, and what's tested
 The proofs are about the library. The command is only tested, from reading the files to printing the
@@ -220,6 +227,8 @@ report. These are proved for every competition and every order of events:
 - When a bowler is kept for last, any plan that's given has all the overs that are left, and ends
   with that bowler. Only one of the plan's bowlers can be kept. That "nobody" is right when no plan
   is given is only tested.
+- `attempt_plan` fails exactly when a name is bad, and gives no overs in place of a search that was
+  refused. That the command then prints the rest of the report is only tested.
 
 The claims are in src/bowling, on the functions that they're about. rules.stet defines their terms,
 and the proved*.stet files follow a match over any number of steps. They're about the answers that
@@ -246,3 +255,5 @@ The rest is only tested:
 - Which refusal any other event gets, the wording, and all of the command: reading the rules and the
   scorebook, replaying it, `--at`, the plan's options and the report. These have example tests, and
   a replay is compared with direct calls to the library on generated scorebooks.
+- That an `--at` is refused just when it's before its day's first entry, that no kind of line break
+  hides a line, and that `--plan` only adds to the report. These are tried on generated cases too.

@@ -4,7 +4,7 @@ import cli
 import io
 import json
 import system
-import ./bowling/bowling { Competition, Match, Pace }
+import ./bowling/bowling { Competition, Match, Pace, PlanRefusal }
 import ./report
 import ./scorebook { Cutoff, Scorebook }
 
@@ -75,13 +75,16 @@ fn read_cutoff(options: Options) -> Cutoff? {
   Cutoff { day: options.day, time }
 }
 
-fn plan_report(game: Match, options: Options) -> Text {
+// If a search is too long, this adds the lines that don't depend on it, and returns the refusal.
+fn add_plan(edit answer: Text, game: Match, options: Options) -> PlanRefusal? {
   bowlers = if options.bowlers.is_empty() { game.fielders() } else { options.bowlers }
-  plan = game.plan(bowlers, options.pace else bowling.default_pace, last: options.last) catch e {
+  pace = options.pace else bowling.default_pace
+  attempt = game.attempt_plan(bowlers, pace, last: options.last) catch e {
     fail Failure { kind: :bad_setup, message: e.text() }
   }
 
-  report.overs_and_plan(game, bowlers, options.last, plan)
+  answer.add("\n{report.overs_and_plan(game, bowlers, options.last, attempt.plan)}")
+  attempt.refusal
 }
 
 fn run(options: Options) {
@@ -98,10 +101,12 @@ fn run(options: Options) {
   }
 
   var answer = report.who_may_bowl(game)
-  if options.plan { answer.add("\n{plan_report(game, options)}") }
+  refusal = if options.plan { add_plan(edit answer, game, options) } else { none }
   io.write_stdout(answer) catch e {
     fail Failure { kind: :output_lost, message: "the output is incomplete: {e}" }
   }
+
+  if refusal is some(reason) { fail Failure { kind: :bad_setup, message: reason.text() } }
 }
 
 fn main() -> u8 {

@@ -451,8 +451,15 @@ test "a bad name or pace, or a plan that's too long, exits with 2" with scenario
       expect run_with(six_overs, book, options) == failure(2, message)
     }
 
-    expect run_with(`{"overs": {"innings": 1004}}`, book, "--plan")
-      == failure(2, "a plan can't be longer than 1,000 overs")
+    too_long = `{"overs": {"innings": 1004}}`
+    stdout = run_with(too_long, book, "").stdout
+      + "\nOvers bowled:\n  Ann: innings 2\n  Bea: innings 1\n  Cat: innings 0\n"
+    expect run_with(too_long, book, "--plan")
+      == CommandResult { ..failure(2, "a plan can't be longer than 1,000 overs"), stdout }
+    expect run_with(too_long, book + "14:12 limits 1004 999 2", "--plan").stdout
+      .ends_with("  Cat: innings 0 of 1000\nExtra overs left: 2\n")
+    expect run_with(too_long, book, "--plan --last Zoe")
+      == failure(2, "Zoe can't bowl last, as they aren't one of the plan's bowlers")
   })
 }
 
@@ -938,8 +945,14 @@ test "the largest figures that the rules can hold cause no overflow" with scenar
     scenarios.write_file("rules", largest)
     expect run_command("rules demo --at 47:59").stdout
       .contains("May bowl: Ann Lee, Eve, Flo\nMay not bowl:\n  Bea has 505 overs of rest left")
-    expect run_command("rules demo --plan --with Bea")
-      == failure(2, "the search for a plan takes more than 20,000,000 steps")
+    most = Int.max_value()
+    stdout = run_command("rules demo").stdout
+      + "\nOvers bowled:\n  Bea: innings 2 of {most}, day 2 of {most}, spell 2 of {most}\n"
+    expect run_command("rules demo --plan --with Bea") == CommandResult {
+      ..failure(2, "the search for a plan takes more than 20,000,000 steps"),
+      stdout,
+    }
+
     expect run_command("rules demo --plan --with Flo").stdout
       .ends_with("Overs covered: 1 of 9223372036854775798\nSafe next: Flo\nPlan: 10 Flo\n")
   })
@@ -976,8 +989,11 @@ test "a missing file or a bad rule exits with 2" with scenarios {
 
 test "lost output exits with 3" with scenarios {
   with_tool(() => {
-    process = start_command("rules demo")
-    process.close_output()
-    expect process.wait_for_exit(1m) == 3
+    scenarios.write_file("long", `{"overs": {"innings": 1500}}`)
+    for command in ["rules demo", "long demo --plan"] {
+      process = start_command(command)
+      process.close_output()
+      expect process.wait_for_exit(1m) == 3
+    }
   })
 }

@@ -84,8 +84,20 @@ match 15 11 13 17 18
 code=0
 "$PROGRAM" rules.json match.txt --plan > out 2> err || code=$?
 test "$code" = 2
-test ! -s out
 grep -qF 'the search for a plan takes more than 20,000,000 steps' err
+diff - out <<'END'
+Day 1, 10:00, in play. Hawks have bowled 0.0 overs of innings 1.
+
+May bowl: P1, P2, P3, P4, P5
+Not until their team fields: Zoe
+
+Overs bowled:
+  P1: innings 0 of 13, day 0 of 12, spell 0 of 6
+  P2: innings 0 of 13, day 0 of 4, spell 0 of 2
+  P3: innings 0 of 13, day 0 of 8, spell 0 of 4
+  P4: innings 0 of 13, day 0 of 16, spell 0 of 6
+  P5: innings 0 of 13, day 0 of 18, spell 0 of 7
+END
 
 # Two bowlers owe hours, and only the search for --last is too long. Every other line is printed.
 cat > rules.json <<'END'

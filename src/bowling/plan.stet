@@ -29,6 +29,10 @@ pub type PlanRefusal =
   | too_many_overs(limit: Int)
   | too_many_steps(limit: Int)
 
+// As much of a plan as could be found. If there's a refusal, the plan is none, unless only the
+// search for the last over was refused. It then has no `overs` and no `safe_with_last`.
+pub data PlanAttempt { plan: Plan? = none, refusal: PlanRefusal? = none }
+
 // Of the longest runs of overs that these bowlers can bowl if play resumes now, gives the one that
 // takes the first of them that it can in each over. It's none if the innings has no limit, or no
 // overs left. With `last`, it's chosen from the runs of all the overs that end with that bowler,
@@ -62,14 +66,38 @@ pub fn Match.plan(
     plan.safe_with_last is none and plan.overs.size == plan.covered
   }
 
+  attempt = @attempt_plan(bowlers, pace, max_steps, last)
+  if attempt.refusal is some(refusal) { fail refusal }
+  attempt.plan
+}
+
+// The same, but it fails only for a bad name. A search that's too long leaves what was found before
+// it.
+pub fn Match.attempt_plan(
+  self,
+  bowlers: [Text],
+  pace: Pace = default_pace,
+  max_steps: Int = default_max_steps,
+  last: Str? = none,
+) -> PlanAttempt fails PlanRefusal {
+  claim succeeds
+    == (@are_different_fielders(bowlers)
+      and (last is not some(name) or bowlers.any(bowler => bowler == name)))
+
+  // Nothing is guessed in place of a search that was refused.
+  claim if succeeds and result.refusal is not none and result.plan is some(plan) {
+    last is not none and plan.safe_with_last is none and plan.overs.is_empty()
+  }
+
   named = @named_fielders(bowlers)
   var kept: Int? = none
   if last is some(name) {
     kept = bowlers.find_where(each => each == name) else fail PlanRefusal.last_not_named(name)
   }
 
-  overs_left = (try @limits.innings) - @innings.completed.size
-  if overs_left <= 0 { return none }
+  limit = @limits.innings else return PlanAttempt {}
+  overs_left = limit - @innings.completed.size
+  if overs_left <= 0 { return PlanAttempt {} }
 
   // One over past the limit is enough to tell whether a run is too long.
   overs = min(overs_left, max_plan_overs + 1)
@@ -82,12 +110,16 @@ pub fn Match.plan(
   }
 
   longest = search.longest_run(candidates, places, u16(overs), max_steps) catch _ {
-    fail PlanRefusal.too_many_steps(max_steps)
+    return PlanAttempt { refusal: :too_many_steps(max_steps) }
   }
 
   covered = longest.order.size
-  if covered > max_plan_overs { fail PlanRefusal.too_many_overs(max_plan_overs) }
+  if covered > max_plan_overs {
+    return PlanAttempt { refusal: :too_many_overs(max_plan_overs) }
+  }
 
+  safe_next = longest.safe.map(index => names[index])
+  so_far = Plan { overs_left, covered, safe_next, overs: [] }
   run = match kept {
     none => longest
     some(_) if covered < overs_left => search.no_run
@@ -98,7 +130,7 @@ pub fn Match.plan(
       u16(overs),
       max_steps,
     ) catch _ {
-      fail PlanRefusal.too_many_steps(max_steps)
+      return PlanAttempt { plan: so_far, refusal: :too_many_steps(max_steps) }
     }
   }
 
@@ -110,13 +142,13 @@ pub fn Match.plan(
 
   if not @accepts(planned, pace) { panic("the search keeps to the match's rules") }
 
-  Plan {
-    overs_left,
-    covered,
-    safe_next: longest.safe.map(index => names[index]),
-    safe_with_last: if kept is none { none } else { run.safe.map(index => names[index]) },
-    overs: planned,
+  safe_with_last: List<Text>? = if kept is none {
+    none
+  } else {
+    run.safe.map(index => names[index])
   }
+
+  PlanAttempt { plan: Plan { ..so_far, safe_with_last, overs: planned } }
 }
 
 fn Match.named_fielders(self, names: [Text]) -> List<Player> {

@@ -1,4 +1,4 @@
-import ./bowling { AgeRule, Competition, Limits, Match, Plan, PlannedOver }
+import ./bowling { AgeRule, Competition, Limits, Match, Plan, PlanAttempt, PlannedOver }
 import ./helpers { bowl_balls, bowl_overs, miss, start, wait }
 
 fn start_with(innings: Int, per_bowler: Int? = none) -> Match {
@@ -139,4 +139,30 @@ test "only one of the plan's bowlers can be kept for last, even if there's no pl
 test "a plan that keeps a bowler for last has the same limit on its length" {
   expect order_with_last(start_with(1000), "Bea Cat", "Bea") == "Cat Bea ".repeat(500).trim()
   expect start_with(1001).plan(names("Bea Cat"), last: "Bea") fails :too_many_overs(1000)
+}
+
+test "wherever the steps run out, an attempt keeps what doesn't depend on that search" {
+  game = start_with(9, per_bowler: 3)
+  bowlers = names("Ann Bea Cat Dee")
+  whole = plan_with_last(game, "Ann Bea Cat Dee", "Ann")
+  var outcomes = Set<Text>()
+  for max_steps in 0..1000 {
+    refusal = bowling.PlanRefusal.too_many_steps(max_steps)
+    plain = game.attempt_plan(bowlers, max_steps: max_steps)
+    kept = game.attempt_plan(bowlers, max_steps: max_steps, last: "Ann")
+    if plain.refusal is not none {
+      outcomes.add("nothing")
+      expect plain == PlanAttempt { refusal } and kept == plain
+    } else if kept.refusal is not none {
+      outcomes.add("part")
+      expect kept
+        == PlanAttempt { plan: Plan { ..whole, safe_with_last: none, overs: [] }, refusal }
+      expect game.plan(bowlers, max_steps: max_steps, last: "Ann") fails :too_many_steps(max_steps)
+    } else {
+      outcomes.add("all")
+      expect kept == PlanAttempt { plan: whole }
+    }
+  }
+
+  expect outcomes.keys() == names("nothing part all")
 }

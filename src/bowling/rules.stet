@@ -316,6 +316,13 @@ spec fn Match.is_out_of_overs(self) -> Bool {
   @limits.innings is some(limit) and @innings.completed.size >= limit
 }
 
+spec fn Match.are_different_fielders(self, names: [Text]) -> Bool {
+  every at, name in names {
+    not names[..at].has(name)
+      and any player in @players { player.name == name and player.team == @fielding }
+  }
+}
+
 // When an event is accepted. A ball has further rules.
 spec fn Match.makes_sense(self, event: Event) -> Bool {
   overs_begun = @innings.completed.size + min(@innings.current.bowlers.size, 1)
