@@ -1,9 +1,7 @@
 # Notes
 
 ## Open questions
-- What should `--last Ann` print when no run of all the overs left ends with Ann? The ticket doesn't
-  say. For now it's "Safe with Ann last: nobody" and no "Plan" line, with exit code 0, since the
-  usual plan or a shorter one wouldn't give Ann the last over.
+None.
 
 ## Rules that must always hold
 1. Nobody bowls any part of two consecutive overs in an innings.
@@ -82,6 +80,7 @@
 - Whoever takes on an unfinished over in a plan does so now, so they have to be eligible now.
 - A plan goes on past 47:59, the last time that a match's clock can show.
 - If the last over has begun, it's the kept bowler's only if they can finish it.
+- Where no run can end with the kept bowler, "nobody" is an answer, so the exit code is 0.
 - The name after `--last` is checked even when there's no plan, as those after `--with` are. A
   bowler who isn't named can't be kept for last, even if they have to finish the present over.
 - If a plan is refused and the output is lost too, the exit code is 3.

@@ -78,3 +78,7 @@ README.md or NOTES.md allows each of these, but each gives a wrong answer with n
    `# Bea is hurt`, a lone carriage return or U+2028, and `10:05 injured Bea`. Some editors show two
    lines, but the entry is skipped and Bea may bowl. That should be rare, as it needs text with
    mixed line ends. Should such a comment be refused?
+
+## 2027-01-09, the owner's answers
+Gaps 5, 6 and 7 were faults, and so was the lost report in gap 2. README.md has the new rules. The
+limits on a search stay as they are, and so does the behavior in gaps 1, 3 and 4.
