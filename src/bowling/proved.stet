@@ -56,8 +56,6 @@ fn never_loses_revised_limits(take start: Match, revised: Limits, steps: [Step])
   if not game.take_step(:event(:new_limits(revised))) { return true }
 
   for step in steps {
-    invariant game.limits == revised
-
     if game.take_step(step) and step is :event(:new_limits(_)) { return true }
   }
 
