@@ -227,8 +227,8 @@ report. These are proved for every competition and every order of events:
 - When a bowler is kept for last, any plan that's given has all the overs that are left, and ends
   with that bowler. Only one of the plan's bowlers can be kept. That "nobody" is right when no plan
   is given is only tested.
-- `attempt_plan` fails exactly when a name is bad, and gives no overs in place of a search that was
-  refused. That the command then prints the rest of the report is only tested.
+- `attempt_plan` fails exactly when a name is bad, and never gives overs along with a refusal. That
+  the command then prints the rest of the report is only tested.
 
 The claims are in src/bowling, on the functions that they're about. rules.stet defines their terms,
 and the proved*.stet files follow a match over any number of steps. They're about the answers that
