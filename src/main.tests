@@ -1,21 +1,12 @@
 // These tests run the real main on a simulated machine.
 import server/scenarios { CommandResult, run_command, start_command }
-
-const rules: [u8] = embed "../demo/juniors.json"
-const demo: [u8] = embed "../demo/match.txt"
-const teams = "team Hawks\nplayer 13 Ann\nplayer adult Bea\nteam Owls\nplayer adult Zoe\n"
-
-fn with_tool(scene: fn()) {
-  scenarios.run(main, autostart: false, () => {
-    scenarios.write_file("rules", rules)
-    scenarios.write_file("demo", demo)
-    scene()
-  })
+import ./command/helpers {
+  failure, no_rules, only_stoppages_count, run_with, six_overs, teams, twenty_overs, two_a_day,
+  with_tool,
 }
 
-fn failure(exit_code: u8, message: Str) -> CommandResult {
-  CommandResult { exit_code, stderr: "who-bowls: {message}\n" }
-}
+// This is here since only this file can name main.
+pub fn on_machine(scene: fn()) { scenarios.run(main, autostart: false, scene) }
 
 test "the demo" with scenarios {
   stdout = """
@@ -55,7 +46,7 @@ test "nobody may bowl, and a batter's time owed is shown" with scenarios {
     """
 
   with_tool(() => {
-    expect run_command("rules -", input: teams + events) == CommandResult { stdout }
+    expect run_command("rules -", input: teams("13 Ann, Bea") + events) == CommandResult { stdout }
   })
 }
 
@@ -72,44 +63,28 @@ test "--at asks about another time" with scenarios {
 
 test "the heading names each break" with scenarios {
   with_tool(() => {
-    expect run_command("rules -", input: teams).stdout.starts_with("Day 1, 00:00, before play. ")
-    expect run_command("rules -", input: teams + "9:00 stumps\n9:30 interval").stdout
+    expect run_command("rules -", input: teams("13 Ann, Bea")).stdout
+      .starts_with("Day 1, 00:00, before play. ")
+    expect run_command("rules -", input: teams("13 Ann, Bea") + "9:00 stumps\n9:30 interval").stdout
       .starts_with("Day 2, 09:30, in an interval. ")
   })
 }
 
 test "the end of a long break is given only in a break, and while someone is resting"
     with scenarios {
-  spell = teams + "10:00 play\n" + "10:00 over Ann\n10:00 over Bea\n".repeat(4)
+  spell = teams("13 Ann, Bea") + "10:00 play\n" + "10:00 over Ann\n10:00 over Bea\n".repeat(4)
   with_tool(() => {
     expect run_command("rules -", input: spell + "10:30 interval\n10:45 stoppage").stdout
       .ends_with("If this break lasts until 11:10, everyone will have rested.\n")
-    for events in [spell, teams + "10:00 play\n10:00 over Ann\n10:04 interval"] {
+    for events in [spell, teams("13 Ann, Bea") + "10:00 play\n10:00 over Ann\n10:04 interval"] {
       expect run_command("rules -", input: events).stdout.ends_with("their team fields: Zoe\n")
     }
   })
 }
 
-const four_hawks = """
-  team Hawks
-  player 13 Ann
-  player adult Bea
-  player adult Cat
-  player adult Dee
-  team Owls
-  player adult Zoe
-
-  """
-const only_stoppages_count = `{"time_owed": {"grace": 8, "stoppages_count": true}}`
-
 // Cat is off for 20 minutes, and has worked off one of them when lunch begins.
-const until_lunch =
-  "11:38 play\n11:39 off Cat\n11:40 over Ann\n11:55 over Bea\n11:59 on Cat\n12:00 interval\n"
-
-fn run_four_hawks(competition: Str, events: Str, options: Str = "") -> CommandResult {
-  scenarios.write_file("rules", competition)
-  run_command("rules - {options}", input: four_hawks + events)
-}
+const until_lunch = teams("13 Ann, Bea, Cat, Dee")
+  + "11:38 play\n11:39 off Cat\n11:40 over Ann\n11:55 over Bea\n11:59 on Cat\n12:00 interval\n"
 
 // The report after an over each from Ann and Bea, while Cat owes time.
 fn cat_waits(moment: Str, owes: Str, earliest: Str) -> CommandResult {
@@ -130,9 +105,9 @@ fn cat_waits(moment: Str, owes: Str, earliest: Str) -> CommandResult {
 
 test "a lunch that works nothing off gives no time of day until play resumes" with scenarios {
   with_tool(() => {
-    expect run_four_hawks(only_stoppages_count, until_lunch)
+    expect run_with(only_stoppages_count, until_lunch)
       == cat_waits("Day 1, 12:00, in an interval", "19 minutes", "after working off 19 minutes")
-    expect run_four_hawks(only_stoppages_count, until_lunch + "12:40 play")
+    expect run_with(only_stoppages_count, until_lunch + "12:40 play")
       == cat_waits("Day 1, 12:40, in play", "19 minutes", "12:59")
   })
 }
@@ -140,9 +115,10 @@ test "a lunch that works nothing off gives no time of day until play resumes" wi
 test "there's no time of day before play, whatever else counts" with scenarios {
   all_count =
     `{"time_owed": {"batting_counts": true, "stoppages_count": true, "intervals_count": true}}`
-  events = "17:38 play\n17:39 off Cat\n17:40 over Ann\n17:55 over Bea\n18:00 on Cat\n18:00 stumps"
+  book = teams("13 Ann, Bea, Cat, Dee")
+    + "17:38 play\n17:39 off Cat\n17:40 over Ann\n17:55 over Bea\n18:00 on Cat\n18:00 stumps"
   with_tool(() => {
-    expect run_four_hawks(all_count, events, "--at 10:30 --day 2")
+    expect run_with(all_count, book, "--at 10:30 --day 2")
       == cat_waits("Day 2, 10:30, before play", "21 minutes", "after working off 21 minutes")
   })
 }
@@ -150,17 +126,18 @@ test "there's no time of day before play, whatever else counts" with scenarios {
 test "a break that changes its kind goes by what it is at the time asked about" with scenarios {
   only_intervals_count = `{"time_owed": {"intervals_count": true}}`
   with_tool(() => {
-    expect run_four_hawks(only_stoppages_count, until_lunch + "12:40 stoppage", "--at 12:45")
+    expect run_with(only_stoppages_count, until_lunch + "12:40 stoppage", "--at 12:45")
       == cat_waits("Day 1, 12:45, in a stoppage", "14 minutes", "12:59")
-    expect run_four_hawks(only_intervals_count, until_lunch + "12:18 stoppage", "--at 12:30")
+    expect run_with(only_intervals_count, until_lunch + "12:18 stoppage", "--at 12:30")
       == cat_waits("Day 1, 12:30, in a stoppage", "1 minute", "after working off 1 minute")
-    expect run_four_hawks(only_intervals_count, until_lunch + "12:18 stoppage", "--at 12:10")
+    expect run_with(only_intervals_count, until_lunch + "12:18 stoppage", "--at 12:10")
       == cat_waits("Day 1, 12:10, in an interval", "9 minutes", "12:19")
   })
 }
 
 test "a player who is off at lunch is given the minutes that they'd owe if back" with scenarios {
-  events = "11:40 play\n11:40 over Ann\n11:44 over Bea\n11:48 off Bea\n12:00 interval"
+  book = teams("13 Ann, Bea, Cat, Dee")
+    + "11:40 play\n11:40 over Ann\n11:44 over Bea\n11:48 off Bea\n12:00 interval"
   stdout = """
     Day 1, 12:25, in an interval. Hawks have bowled 2.0 overs of innings 1.
 
@@ -173,13 +150,14 @@ test "a player who is off at lunch is given the minutes that they'd owe if back"
     """
 
   with_tool(() => {
-    expect run_four_hawks(only_stoppages_count, events, "--at 12:25") == CommandResult { stdout }
+    expect run_with(only_stoppages_count, book, "--at 12:25") == CommandResult { stdout }
   })
 }
 
 test "a return with no time of day has its overs as if play resumed now" with scenarios {
   juniors = `{"age_rules": [{"max_age": 13, "spell": 4, "day": 8}], "long_break": 40}`
-  events = "10:00 play\n10:00 over Ann\n10:04 over Bea\n10:08 ball Ann\n"
+  book = teams("13 Ann, Bea, Cat, Dee")
+    + "10:00 play\n10:00 over Ann\n10:04 over Bea\n10:08 ball Ann\n"
     + "10:09 off Ann\n10:12 on Ann\n10:12 stoppage"
   stdout = """
     Day 1, 10:12, in a stoppage. Hawks have bowled 2.1 overs of innings 1.
@@ -194,15 +172,12 @@ test "a return with no time of day has its overs as if play resumed now" with sc
 
     """
 
-  with_tool(() => {
-    expect run_four_hawks(juniors, events) == CommandResult { stdout }
-  })
+  with_tool(() => { expect run_with(juniors, book) == CommandResult { stdout } })
 }
 
-const twenty_overs = `{"overs": {"innings": 20, "per_bowler": 4}}`
-
 test "a bowler's limit depends on whether they got a place" with scenarios {
-  events = "14:00 play\n14:00 over Ann\n14:04 over Bea\n14:08 over Ann\n14:12 over Bea\n"
+  book = teams("13 Ann, Bea, Cat, Dee")
+    + "14:00 play\n14:00 over Ann\n14:04 over Bea\n14:08 over Ann\n14:12 over Bea\n"
     + "14:16 over Ann\n14:20 over Cat\n14:24 stoppage\n15:30 limits 9 2 1\n15:30 play"
   stdout = """
     Day 1, 15:30, in play. Hawks have bowled 6.0 overs of innings 1.
@@ -220,22 +195,12 @@ test "a bowler's limit depends on whether they got a place" with scenarios {
     """
 
   with_tool(() => {
-    expect run_four_hawks(twenty_overs, events) == CommandResult { stdout }
+    expect run_with(twenty_overs, book) == CommandResult { stdout }
   })
 }
 
-const three_hawks =
-  "team Hawks\nplayer adult Ann\nplayer adult Bea\nplayer adult Cat\nteam Owls\nplayer adult Zoe\n"
-
-const six_overs = `{"overs": {"innings": 6, "per_bowler": 2}}`
-
-fn run_with(competition: Str, book: Str, options: Str) -> CommandResult {
-  scenarios.write_file("rules", competition)
-  run_command("rules - {options}", input: book)
-}
-
 test "--plan names those who are safe, and not just eligible" with scenarios {
-  book = three_hawks + "14:00 play\n14:00 over Ann\n14:04 over Bea\n14:08 over Ann\n"
+  book = teams("Ann, Bea, Cat") + "14:00 play\n14:00 over Ann\n14:04 over Bea\n14:08 over Ann\n"
   stdout = """
     Day 1, 14:08, in play. Hawks have bowled 3.0 overs of innings 1.
 
@@ -263,10 +228,8 @@ test "--plan names those who are safe, and not just eligible" with scenarios {
 test "--with chooses the bowlers of a long plan, and their order" with scenarios {
   competition = `{"overs": {"innings": 50, "per_bowler": 10}, `
     + `"age_rules": [{"max_age": 13, "spell": 5, "day": 10}, {"max_age": 15, "spell": 5, "day": 12}]}`
-  book = "team Hawks\nplayer 13 Ann Lee\nplayer 15 Bea\nplayer 15 Cat\nplayer adult Dee\n"
-    + "player adult Eve\nplayer adult Flo\nplayer adult Gia\nplayer adult Hal\n"
-    + "player adult Ivy\nplayer adult Jo\nplayer adult Kim\nteam Owls\n"
-    + "player adult Zoe\n11:00 play\n11:00 over Ann Lee\n11:04 over Bea\n"
+  book = teams("13 Ann Lee, 15 Bea, 15 Cat, Dee, Eve, Flo, Gia, Hal, Ivy, Jo, Kim")
+    + "11:00 play\n11:00 over Ann Lee\n11:04 over Bea\n"
     + "11:08 over Ann Lee\n11:12 over Bea\n11:16 over Ann Lee\n11:20 over Bea\n"
     + "11:24 over Ann Lee\n11:28 over Bea\n11:32 over Ann Lee\n11:36 over Bea\n"
   report = """
@@ -304,7 +267,7 @@ test "--with chooses the bowlers of a long plan, and their order" with scenarios
 }
 
 test "a plan gives the one extra over to whoever needs it" with scenarios {
-  book = three_hawks
+  book = teams("Ann, Bea, Cat")
     + "14:00 play\n14:00 over Ann\n14:04 over Bea\n14:08 over Ann\n14:12 over Bea\n"
     + "14:16 stoppage\n15:30 limits 7 2 1\n15:30 play\n"
   stdout = """
@@ -334,9 +297,8 @@ test "a plan gives the one extra over to whoever needs it" with scenarios {
 
 test "a plan waits for a rest and for time owed, after an over by someone unnamed" with scenarios {
   competition = `{"overs": {"innings": 10}, "age_rules": [{"max_age": 13, "spell": 2, "day": 4}]}`
-  book = "team Hawks\nplayer 13 Ann\nplayer adult Bea\nplayer adult Cat\n"
-    + "player adult Dee\nplayer adult Eve\nteam Owls\nplayer adult Zoe\n14:00 play\n"
-    + "14:00 over Ann\n14:04 over Bea\n14:06 off Cat\n14:08 over Ann\n14:12 ball Eve\n"
+  book = teams("13 Ann, Bea, Cat, Dee, Eve")
+    + "14:00 play\n14:00 over Ann\n14:04 over Bea\n14:06 off Cat\n14:08 over Ann\n14:12 ball Eve\n"
     + "14:13 ball Eve\n14:13 ball Eve\n14:14 on Cat\n"
   stdout = """
     Day 1, 14:14, in play. Hawks have bowled 3.3 overs of innings 1.
@@ -371,8 +333,8 @@ test "a plan waits for a rest and for time owed, after an over by someone unname
 }
 
 test "a plan covers what it can without an injured bowler" with scenarios {
-  book =
-    three_hawks + "14:00 play\n14:00 over Ann\n14:04 over Bea\n14:08 ball Cat\n14:09 injured Cat\n"
+  book = teams("Ann, Bea, Cat")
+    + "14:00 play\n14:00 over Ann\n14:04 over Bea\n14:08 ball Cat\n14:09 injured Cat\n"
   stdout = """
     Day 1, 14:09, in play. Hawks have bowled 2.1 overs of innings 1.
 
@@ -401,8 +363,8 @@ test "a plan covers what it can without an injured bowler" with scenarios {
 
 test "with no innings limit, --plan gives just the figures, as of --at" with scenarios {
   competition = `{"age_rules": [{"max_age": 13, "spell": 4, "day": 8}]}`
-  book = "team Hawks\nplayer 13 Ann\nplayer 13 Bea\nplayer adult Cat\nplayer adult Dee\n"
-    + "team Owls\nplayer adult Zoe\n14:00 play\n14:00 over Ann\n14:04 over Bea\n"
+  book = teams("13 Ann, 13 Bea, Cat, Dee")
+    + "14:00 play\n14:00 over Ann\n14:04 over Bea\n"
     + "14:08 over Cat\n14:12 over Bea\n14:16 over Cat\n14:20 over Dee\n14:24 over Cat\n"
   stdout = """
     Day 1, 14:17, in play. Hawks have bowled 5.0 overs of innings 1.
@@ -427,7 +389,7 @@ test "with no innings limit, --plan gives just the figures, as of --at" with sce
 }
 
 test "a plan's last lines are left out when there's nothing to put in them" with scenarios {
-  book = three_hawks + "14:00 play\n14:00 over Ann\n"
+  book = teams("Ann, Bea, Cat") + "14:00 play\n14:00 over Ann\n"
   with_tool(() => {
     expect run_with(six_overs, book, "--plan --with Ann").stdout
       .ends_with("Overs bowled:\n  Ann: innings 1 of 2\nOvers covered: 0 of 5\n")
@@ -437,7 +399,7 @@ test "a plan's last lines are left out when there's nothing to put in them" with
 }
 
 test "a bad name or pace, or a plan that's too long, exits with 2" with scenarios {
-  book = three_hawks + "14:00 play\n14:00 over Ann\n14:04 over Bea\n14:08 over Ann\n"
+  book = teams("Ann, Bea, Cat") + "14:00 play\n14:00 over Ann\n14:04 over Bea\n14:08 over Ann\n"
   with_tool(() => {
     for (options, message) in [
       ("--plan --with Ann --with Zoe", "Zoe isn't on the fielding team"),
@@ -452,7 +414,7 @@ test "a bad name or pace, or a plan that's too long, exits with 2" with scenario
     }
 
     too_long = `{"overs": {"innings": 1004}}`
-    stdout = run_with(too_long, book, "").stdout
+    stdout = run_with(too_long, book).stdout
       + "\nOvers bowled:\n  Ann: innings 2\n  Bea: innings 1\n  Cat: innings 0\n"
     expect run_with(too_long, book, "--plan")
       == CommandResult { ..failure(2, "a plan can't be longer than 1,000 overs"), stdout }
@@ -463,20 +425,8 @@ test "a bad name or pace, or a plan that's too long, exits with 2" with scenario
   })
 }
 
-const five_hawks = """
-  team Hawks
-  player adult Ann
-  player adult Bea
-  player adult Cat
-  player adult Dee
-  player adult Eve
-  team Owls
-  player adult Zoe
-
-  """
-
 test "--last holds an over back from the first bowler" with scenarios {
-  book = five_hawks + "10:00 play\n"
+  book = teams("Ann, Bea, Cat, Dee, Eve") + "10:00 play\n"
   report = """
     Day 1, 10:00, in play. Hawks have bowled 0.0 overs of innings 1.
 
@@ -504,7 +454,7 @@ test "--last holds an over back from the first bowler" with scenarios {
 }
 
 test "--last names those who are safe for that finish" with scenarios {
-  book = five_hawks
+  book = teams("Ann, Bea, Cat, Dee, Eve")
     + "10:00 play\n10:00 over Ann\n10:04 over Bea\n10:08 over Ann\n10:12 over Bea\n"
     + "10:16 over Ann\n10:20 over Dee\n10:24 over Eve\n10:28 over Dee\n10:32 over Eve\n"
     + "10:36 over Dee\n10:40 over Eve\n10:44 over Cat\n10:48 over Dee\n10:52 over Cat\n"
@@ -539,7 +489,7 @@ test "--last names those who are safe for that finish" with scenarios {
 }
 
 test "--last holds the one extra over back" with scenarios {
-  book = five_hawks
+  book = teams("Ann, Bea, Cat, Dee, Eve")
     + "10:00 play\n10:00 over Ann\n10:04 over Bea\n10:08 over Ann\n10:12 over Bea\n"
     + "10:16 over Cat\n10:20 over Dee\n10:24 over Cat\n10:28 over Eve\n10:32 over Dee\n"
     + "10:36 stoppage\n11:10 limits 11 2 1\n"
@@ -573,9 +523,8 @@ test "--last holds the one extra over back" with scenarios {
 
 test "--last lets a young bowler rest in time for the last over" with scenarios {
   competition = `{"overs": {"innings": 11}, "age_rules": [{"max_age": 13, "spell": 2, "day": 6}]}`
-  book = "team Hawks\nplayer 13 Ann Lee\nplayer adult Bea\nplayer adult Cat\nteam Owls\n"
-    + "player adult Zoe\n10:00 play\n10:00 over Bea\n10:04 over Cat\n10:08 over Bea\n"
-    + "10:12 over Cat\n"
+  book = teams("13 Ann Lee, Bea, Cat")
+    + "10:00 play\n10:00 over Bea\n10:04 over Cat\n10:08 over Bea\n10:12 over Cat\n"
   stdout = """
     Day 1, 10:12, in play. Hawks have bowled 4.0 overs of innings 1.
 
@@ -603,7 +552,7 @@ test "--last lets a young bowler rest in time for the last over" with scenarios 
 
 test "--last works with --at, --with and --pace" with scenarios {
   competition = `{"overs": {"innings": 8, "per_bowler": 2}}`
-  book = five_hawks
+  book = teams("Ann, Bea, Cat, Dee, Eve")
     + "10:00 play\n10:00 over Bea\n10:04 over Cat\n10:08 over Dee\n10:09 off Ann\n"
     + "10:12 over Eve\n10:16 ball Dee\n10:17 ball Dee\n10:17 on Ann\n10:20 over Dee\n"
   stdout = """
@@ -640,7 +589,7 @@ test "--last works with --at, --with and --pace" with scenarios {
 
 test "with no innings limit, --last changes nothing" with scenarios {
   competition = `{"overs": {"per_bowler": 4}}`
-  book = five_hawks + "10:00 play\n10:00 over Ann\n10:04 over Bea\n"
+  book = teams("Ann, Bea, Cat, Dee, Eve") + "10:00 play\n10:00 over Ann\n10:04 over Bea\n"
   stdout = """
     Day 1, 10:04, in play. Hawks have bowled 2.0 overs of innings 1.
 
@@ -665,7 +614,7 @@ test "with no innings limit, --last changes nothing" with scenarios {
 }
 
 test "with no overs left, --last changes nothing" with scenarios {
-  book = three_hawks + "14:00 play\n14:00 over Ann\n14:04 limits 1 1"
+  book = teams("Ann, Bea, Cat") + "14:00 play\n14:00 over Ann\n14:04 limits 1 1"
   with_tool(() => {
     plain = run_with(six_overs, book, "--plan")
     expect plain.exit_code == 0 and run_with(six_overs, book, "--plan --last Bea") == plain
@@ -673,7 +622,7 @@ test "with no overs left, --last changes nothing" with scenarios {
 }
 
 test "there's no plan if the bowler can't be kept for last" with scenarios {
-  book = three_hawks + "14:00 play\n14:00 over Ann\n14:04 over Bea\n14:08 over Ann\n"
+  book = teams("Ann, Bea, Cat") + "14:00 play\n14:00 over Ann\n14:04 over Bea\n14:08 over Ann\n"
   with_tool(() => {
     for (options, ending) in [
       ("--last Ann", "3 of 3\nSafe next: Cat\nSafe with Ann last: nobody\n"),
@@ -688,7 +637,7 @@ test "there's no plan if the bowler can't be kept for last" with scenarios {
 }
 
 test "--last needs a plan, and one of its bowlers" with scenarios {
-  book = five_hawks + "10:00 play\n10:00 over Ann\n10:04 over Bea\n"
+  book = teams("Ann, Bea, Cat, Dee, Eve") + "10:00 play\n10:00 over Ann\n10:04 over Bea\n"
   with_tool(() => {
     for (options, message) in [
       (
@@ -703,20 +652,8 @@ test "--last needs a plan, and one of its bowlers" with scenarios {
   })
 }
 
-const three_each = """
-  team Hawks
-  player 13 Ann
-  player adult Bea
-  player adult Cat
-  team Owls
-  player adult Xia
-  player adult Yan
-  player adult Zoe
-
-  """
-
 test "a shortened match stays short in the second innings" with scenarios {
-  book = three_each
+  book = teams("13 Ann, Bea, Cat", owls: "Xia, Yan, Zoe")
     + "10:00 limits 3 1\n10:00 play\n10:00 over Ann\n10:04 over Bea\n10:08 over Cat\n"
     + "10:12 innings Owls\n10:30 play\n10:30 over Yan\n10:34 over Zoe\n"
   stdout = """
@@ -733,12 +670,12 @@ test "a shortened match stays short in the second innings" with scenarios {
     """
 
   with_tool(() => {
-    expect run_with(twenty_overs, book, "") == CommandResult { stdout }
+    expect run_with(twenty_overs, book) == CommandResult { stdout }
   })
 }
 
 test "limits that come just before an innings apply to it, with every place free" with scenarios {
-  book = three_each
+  book = teams("13 Ann, Bea, Cat", owls: "Xia, Yan, Zoe")
     + "10:00 play\n10:00 over Ann\n10:04 over Bea\n10:08 over Ann\n10:12 stoppage\n"
     + "11:30 limits 4 1 1\n11:30 innings Owls\n11:40 play\n11:40 over Xia\n"
   stdout = """
@@ -767,24 +704,26 @@ test "limits that come just before an innings apply to it, with every place free
 }
 
 test "limits that an innings has gone past are entered after the next one starts" with scenarios {
-  book = three_each + "10:00 play\n10:00 over Ann\n10:04 over Bea\n10:08 over Ann\n"
+  book = teams("13 Ann, Bea, Cat", owls: "Xia, Yan, Zoe")
+    + "10:00 play\n10:00 over Ann\n10:04 over Bea\n10:08 over Ann\n"
   with_tool(() => {
-    expect run_with(twenty_overs, book + "11:30 limits 2 1\n11:30 innings Owls", "")
+    expect run_with(twenty_overs, book + "11:30 limits 2 1\n11:30 innings Owls")
       == failure(1, "line 13: the innings can't be cut to less than 3 overs")
     expect run_with(twenty_overs, book + "11:30 innings Owls\n11:30 limits 2 1", "--plan").stdout
       .ends_with("Plan: 1 Xia, 2 Yan\n")
   })
 }
 
-const two_a_day = `{"age_rules": [{"max_age": 13, "spell": 2, "day": 2}]}`
 const afternoon = "13:00 play\n13:00 over Ann\n13:04 over Bea\n13:08 over Ann\n13:12 over Bea\n"
 
 test "--at is refused before the first entry of its day" with scenarios {
-  two_days = three_each + "10:00 play\n10:00 over Cat\n10:04 stumps\n" + afternoon
+  players = teams("13 Ann, Bea, Cat", owls: "Xia, Yan, Zoe")
+  one_day = players + afternoon
+  two_days = players + "10:00 play\n10:00 over Cat\n10:04 stumps\n" + afternoon
   with_tool(() => {
     for (book, options, first) in [
-      (three_each + afternoon, "--at 1:30", "day 1, at 13:00"),
-      (three_each + afternoon, "--at 12:59 --plan", "day 1, at 13:00"),
+      (one_day, "--at 1:30", "day 1, at 13:00"),
+      (one_day, "--at 12:59 --plan", "day 1, at 13:00"),
       (two_days, "--at 11:30 --day 2", "day 2, at 13:00"),
       (two_days, "--at 11:30", "day 2, at 13:00"),
       (two_days, "--at 9:59 --day 1", "day 1, at 10:00"),
@@ -796,7 +735,8 @@ test "--at is refused before the first entry of its day" with scenarios {
 }
 
 test "--at may be the first entry's own minute, in a book with Windows line ends" with scenarios {
-  book = (three_each + "# Play starts after lunch.\n" + afternoon).replace("\n", "\r\n")
+  players = teams("13 Ann, Bea, Cat", owls: "Xia, Yan, Zoe")
+  book = (players + "# Play starts after lunch.\n" + afternoon).replace("\n", "\r\n")
   stdout = """
     Day 1, 13:00, in play. Hawks have bowled 1.0 overs of innings 1.
 
@@ -814,10 +754,11 @@ test "--at may be the first entry's own minute, in a book with Windows line ends
 }
 
 test "--at may be any time on a day with no entries" with scenarios {
+  players = teams("13 Ann, Bea, Cat", owls: "Xia, Yan, Zoe")
   with_tool(() => {
-    expect run_with(two_a_day, three_each, "--at 1:30").stdout
+    expect run_with(two_a_day, players, "--at 1:30").stdout
       .starts_with("Day 1, 01:30, before play. ")
-    expect run_with(two_a_day, three_each + afternoon + "18:00 stumps", "--at 1:30 --day 2").stdout
+    expect run_with(two_a_day, players + afternoon + "18:00 stumps", "--at 1:30 --day 2").stdout
       .starts_with("Day 2, 01:30, before play. ")
   })
 }
@@ -830,7 +771,7 @@ test "a report for --at never leaves out all of its day's entries" (
   entries: Entries,
   time: bowling.Time,
 ) with scenarios {
-  var book = copy teams, times = List<(Int, Int)>(), day = 1, now = 0
+  var book = teams("13 Ann, Bea"), times = List<(Int, Int)>(), day = 1, now = 0
   for (minutes, is_stumps) in entries {
     now += minutes
     book.add("{bowling.clock_text(now)} {if is_stumps { "stumps" } else { "interval" }}\n")
@@ -844,8 +785,8 @@ test "a report for --at never leaves out all of its day's entries" (
       first = times.filter(entry => entry.0 == asked).map(entry => entry.1).min() else 0
       for at in [Int(time), max(first - 1, 0), first] {
         options = "--at {bowling.clock_text(at)}"
-        answer = run_with("\{}", book, "{options} --day {asked}")
-        if asked == last_day { expect run_with("\{}", book, options) == answer }
+        answer = run_with(no_rules, book, "{options} --day {asked}")
+        if asked == last_day { expect run_with(no_rules, book, options) == answer }
         if at < first {
           expect (answer.exit_code, answer.stdout) == (2, "")
           expect answer.stderr.contains(bowling.clock_text(first))
@@ -859,17 +800,17 @@ test "a report for --at never leaves out all of its day's entries" (
 
 test "two lines that are joined by a lone carriage return are refused" with scenarios {
   message = "there's a line break inside the line, and only a line feed can end one"
+  players = teams("13 Ann, Bea, Cat", owls: "Xia, Yan, Zoe")
   with_tool(() => {
-    book = three_each + "10:00 play\n# Bea is hurt\r10:05 injured Bea\n"
-    expect run_with("\{}", book, "") == failure(1, "line 10: {message}")
-    expect run_with("\{}", book, "--at 10:00") == failure(1, "line 10: {message}")
-    expect run_with("\{}", three_each.replace("Ann\n", "Ann\r"), "")
-      == failure(1, "line 2: {message}")
+    book = players + "10:00 play\n# Bea is hurt\r10:05 injured Bea\n"
+    expect run_with(no_rules, book) == failure(1, "line 10: {message}")
+    expect run_with(no_rules, book, "--at 10:00") == failure(1, "line 10: {message}")
+    expect run_with(no_rules, players.replace("Ann\n", "Ann\r")) == failure(1, "line 2: {message}")
   })
 }
 
 test "a plan that's too long leaves the report and the figures" with scenarios {
-  book = three_each + "10:00 play\n10:00 over Bea\n"
+  book = teams("13 Ann, Bea, Cat", owls: "Xia, Yan, Zoe") + "10:00 play\n10:00 over Bea\n"
   stdout = """
     Day 1, 10:00, in play. Hawks have bowled 1.0 overs of innings 1.
 
@@ -919,11 +860,11 @@ test "a plan only adds to the report, and --last only to the plan" (
   pace: Pace,
 ) with scenarios {
   leaving = Set.of(off).map(hawk => "10:00 off {hawk.written()}\n")
-  book = three_each + "10:00 play\n" + leaving.join("")
+  book = teams("13 Ann, Bea, Cat", owls: "Xia, Yan, Zoe") + "10:00 play\n" + leaving.join("")
   named = Set.of(others + [last]).map(hawk => "--with {hawk.written()}")
   options = "--plan --pace {pace} {named.join(" ")}"
   with_tool(() => {
-    usual = run_with(terms.written, book, "")
+    usual = run_with(terms.written, book)
     planned = run_with(terms.written, book, options)
     kept = run_with(terms.written, book, "{options} --last {last.written()}")
     expect usual.exit_code == 0
@@ -960,8 +901,10 @@ test "the largest figures that the rules can hold cause no overflow" with scenar
 
 test "a fault in the scorebook exits with 1" with scenarios {
   with_tool(() => {
-    expect run_command("rules -", input: teams + "10:00 play\n10:00 over Bea\n10:04 wide Bea")
-      == failure(1, "line 8: Bea may not bowl: bowled in the last over")
+    expect run_command(
+      "rules -",
+      input: teams("13 Ann, Bea") + "10:00 play\n10:00 over Bea\n10:04 wide Bea",
+    ) == failure(1, "line 8: Bea may not bowl: bowled in the last over")
     scenarios.write_file("latin", [0xe9])
     expect run_command("rules latin") == failure(1, "the scorebook isn't UTF-8")
   })
