@@ -28,19 +28,12 @@ match() {
   } > match.txt
 }
 
-# The time limit is loose, for a busy machine. Each of these takes well under a second.
+# Plans all $1 overs, keeping bowler $2 for the last if one is given, and replays the plan on a copy
+# of the match. The time limit is loose, for a busy machine. Each takes well under a second.
 covers() {
-  timeout 10 "$PROGRAM" rules.json match.txt --plan > out
+  timeout 10 "$PROGRAM" rules.json match.txt --plan ${2:+--last "$2"} > out
   grep -qxF "Overs covered: $1 of $1" out
-  sed -n 's/^Plan: //p' out | tr ',' '\n' | awk '{ print "10:00 over " $2 }' >> match.txt
-  "$PROGRAM" rules.json match.txt > out
-  grep -qF "Hawks have bowled $1.0 overs" out
-}
-
-# Keeps bowler $2 for the last of $1 overs, and replays that plan on a copy of the match.
-ends_with() {
-  timeout 10 "$PROGRAM" rules.json match.txt --plan --last "$2" > out
-  grep -q "^Plan: .*, $1 $2\$" out
+  grep -q "^Plan: .*, $1 ${2:-P[0-9]*}\$" out
   cp match.txt played.txt
   sed -n 's/^Plan: //p' out | tr ',' '\n' | awk '{ print "10:00 over " $2 }' >> played.txt
   "$PROGRAM" rules.json played.txt > out
@@ -49,14 +42,14 @@ ends_with() {
 
 rules 50 10 2
 match 11 11 13 13 15 15 17 17 18 19 19
-for kept in 1 2 3 4 5 6 7 8 9 10 11; do ends_with 50 "P$kept"; done
+for kept in 1 2 3 4 5 6 7 8 9 10 11; do covers 50 "P$kept"; done
 covers 50
 
 # These eleven have no over to spare, even with all six places.
 rules 50 10 2
 match 11 11 13 13 15 15 17 17 18 19 19
 echo '10:00 limits 50 4 6' >> match.txt
-for kept in 1 2 3 4 5 6 7 8 9 10 11; do ends_with 50 "P$kept"; done
+for kept in 1 2 3 4 5 6 7 8 9 10 11; do covers 50 "P$kept"; done
 
 # P11 owes time until after the last over starts, and that's seen without trying every order.
 rules 50 10 2
@@ -69,13 +62,13 @@ test "$(tail -n 1 out)" = 'Safe with P11 last: nobody'
 # These four can only just cover the innings, which is the hardest kind of search.
 rules 50 null 2
 match 17 19 18 11
-ends_with 50 P1
+covers 50 P1
 covers 50
 
 rules 1000 100 2
 match 13 19 adult adult adult adult adult adult adult adult adult adult
-ends_with 1000 P1
-ends_with 1000 P3
+covers 1000 P1
+covers 1000 P3
 covers 1000
 
 # With rests twice as long, the search is too long, and nothing is guessed.

@@ -202,7 +202,7 @@ test "a plan's last lines are left out when there's nothing to put in them" with
   })
 }
 
-test "a bad name or pace, or a plan that's too long, exits with 2" with scenarios {
+test "a bad name or pace exits with 2" with scenarios {
   book = teams("Ann, Bea, Cat") + "14:00 play\n14:00 over Ann\n14:04 over Bea\n14:08 over Ann\n"
   with_tool(() => {
     for (options, message) in [
@@ -217,14 +217,8 @@ test "a bad name or pace, or a plan that's too long, exits with 2" with scenario
       expect run_with(six_overs, book, options) == failure(2, message)
     }
 
-    too_long = `{"overs": {"innings": 1004}}`
-    stdout = run_with(too_long, book).stdout
-      + "\nOvers bowled:\n  Ann: innings 2\n  Bea: innings 1\n  Cat: innings 0\n"
-    expect run_with(too_long, book, "--plan")
-      == CommandResult { ..failure(2, "a plan can't be longer than 1,000 overs"), stdout }
-    expect run_with(too_long, book + "14:12 limits 1004 999 2", "--plan").stdout
-      .ends_with("  Cat: innings 0 of 1000\nExtra overs left: 2\n")
-    expect run_with(too_long, book, "--plan --last Zoe")
+    // A bad name comes first, even if the plan would have been refused.
+    expect run_with(`{"overs": {"innings": 1004}}`, book, "--plan --last Zoe")
       == failure(2, "Zoe can't bowl last, as they aren't one of the plan's bowlers")
   })
 }
@@ -247,9 +241,20 @@ test "a plan that's too long leaves the report and the figures" with scenarios {
 
     """
 
+  refused = failure(2, "a plan can't be longer than 1,000 overs")
   with_tool(() => {
     expect run_with(`{"overs": {"innings": 1500}}`, book, "--plan")
-      == CommandResult { ..failure(2, "a plan can't be longer than 1,000 overs"), stdout }
+      == CommandResult { ..refused, stdout }
+
+    // These leave just one over too many.
+    just_over = `{"overs": {"innings": 1004}}`
+    three_overs =
+      teams("Ann, Bea, Cat") + "14:00 play\n14:00 over Ann\n14:04 over Bea\n14:08 over Ann\n"
+    figures = "\nOvers bowled:\n  Ann: innings 2\n  Bea: innings 1\n  Cat: innings 0\n"
+    expect run_with(just_over, three_overs, "--plan")
+      == CommandResult { ..refused, stdout: run_with(just_over, three_overs).stdout + figures }
+    expect run_with(just_over, three_overs + "14:12 limits 1004 999 2", "--plan").stdout
+      .ends_with("  Cat: innings 0 of 1000\nExtra overs left: 2\n")
   })
 }
 
