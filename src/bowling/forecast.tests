@@ -1,9 +1,5 @@
-import ./bowling { AgeRule, Competition, Event, Limits, Match, OverRange, Return }
-import ./helpers { bowl_balls, bowl_overs, miss, start, wait }
-
-fn start_with(spell: Int, day: Int = 10, overs: Limits = Limits {}) -> Match {
-  start(Competition { overs, age_rules: [AgeRule { max_age: 13, spell, day }] })
-}
+import ./bowling { Event, OverRange, Return }
+import ./helpers { bowl_balls, bowl_overs, miss, start_with, wait }
 
 test "a bowler is back two overs after one that they had a part in" {
   var game = start_with(spell: 5)
@@ -30,7 +26,7 @@ test "time owed gives a time of day" {
 
 test "a rest gives an over, or the next innings if this one is too short" {
   innings = each(7, 8)
-  var game = start_with(spell: 2, overs: Limits { innings })
+  var game = start_with(spell: 2, innings: innings)
   bowl_overs(edit game, "Ann Bea Ann")
   expected = if innings == 8 { Return { over: 8 } } else { Return { next_innings: true } }
   expect game.earliest_return("Ann") == expected
@@ -52,7 +48,7 @@ test "a young bowler who owes time is told when it would be too late to carry on
 }
 
 test "limits put a return off to the next innings or day" {
-  var game = start_with(spell: 5, day: 1, overs: Limits { per_bowler: 2 })
+  var game = start_with(spell: 5, day: 1, per_bowler: 2)
   bowl_overs(edit game, "Bea Ann Bea")
   expect game.earliest_return("Ann") == Return { next_day: true }
   expect game.earliest_return("Bea") == Return { next_innings: true }
@@ -82,7 +78,7 @@ test "a bowler who has handed on their last allowed over isn't promised another"
   var game = if is_daily {
     start_with(spell: 5, day: 1)
   } else {
-    start_with(spell: 5, overs: Limits { per_bowler: 1 })
+    start_with(spell: 5, per_bowler: 1)
   }
 
   bowl_balls(edit game, "Ann", 1)
@@ -120,7 +116,7 @@ test "nor any more of the innings or the day, if that over was their last" {
   var game = if is_daily {
     start_with(spell: 5, day: 1)
   } else {
-    start_with(spell: 5, overs: Limits { per_bowler: 1 })
+    start_with(spell: 5, per_bowler: 1)
   }
 
   bowl_balls(edit game, "Ann", 1)
@@ -130,7 +126,7 @@ test "nor any more of the innings or the day, if that over was their last" {
 }
 
 test "a rest that the night will end doesn't put a return off to the next innings" {
-  var game = start_with(spell: 2, day: 2, overs: Limits { innings: 6 })
+  var game = start_with(spell: 2, day: 2, innings: 6)
   bowl_overs(edit game, "Ann Bea Ann Bea")
   expect game.earliest_return("Ann") == Return { next_day: true }
 
@@ -153,7 +149,7 @@ test "a break that works nothing off gives the minutes owed, and no time of day"
 }
 
 test "a return in this innings says if it needs a free place" {
-  var game = start_with(spell: 5, day: 1, overs: Limits { per_bowler: 1, places: 1 })
+  var game = start_with(spell: 5, day: 1, per_bowler: 1, places: 1)
   bowl_overs(edit game, "Ann Cat Dee Bea")
   game.record(:injured("Dee"))
   expect game.earliest_return("Ann") == Return { next_day: true, needs_place: true }

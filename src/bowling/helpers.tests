@@ -1,4 +1,6 @@
-import ./bowling { Competition, Match, Member, Team }
+import ./bowling {
+  AgeRule, BreakLength, Competition, Limits, Match, Member, OverLimit, Places, Team,
+}
 
 // Play starts at 10:00, with the Hawks in the field. Only Ann, who is 13, isn't an adult.
 pub fn start(competition: Competition) -> Match {
@@ -9,6 +11,22 @@ pub fn start(competition: Competition) -> Match {
   game.advance_to(600)
   game.record(:play)
   game
+}
+
+// The same under these limits. `spell` and `day` are the age rule, which covers only Ann.
+pub fn start_with(
+  spell: OverLimit = 2,
+  day: OverLimit = 10,
+  long_break: BreakLength? = none,
+  innings: OverLimit? = none,
+  per_bowler: OverLimit? = none,
+  places: Places = 0,
+) -> Match {
+  start(Competition {
+    overs: Limits { innings, per_bowler, places },
+    age_rules: [AgeRule { max_age: 13, spell, day }],
+    long_break,
+  })
 }
 
 pub fn wait(edit game: Match, minutes: Int) { game.advance_to(game.now + minutes) }

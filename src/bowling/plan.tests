@@ -1,11 +1,5 @@
-import ./bowling { AgeRule, Competition, Limits, Match, Plan, PlanAttempt, PlannedOver }
-import ./helpers { bowl_balls, bowl_overs, miss, start, wait }
-
-fn start_with(innings: Int, per_bowler: Int? = none) -> Match {
-  var overs = Limits { innings }
-  if per_bowler is some(limit) { overs.per_bowler = limit }
-  start(Competition { overs, age_rules: [AgeRule { max_age: 13, spell: 2, day: 4 }] })
-}
+import ./bowling { Competition, Match, Plan, PlanAttempt, PlannedOver }
+import ./helpers { bowl_balls, bowl_overs, miss, start, start_with, wait }
 
 fn names(text: Str) -> List<Text> { text.words().map(word => copy word) }
 
@@ -16,7 +10,7 @@ fn order(game: Match, bowlers: Str, pace: Int = 4) -> Text {
 }
 
 test "a bowler who is eligible may not be safe" {
-  var game = start_with(6, per_bowler: 2)
+  var game = start_with(innings: 6, per_bowler: 2)
   bowl_overs(edit game, "Dee Bea Dee")
   overs =
     [(4, "Cat"), (5, "Bea"), (6, "Cat")].map(((number, bowler)) => PlannedOver { number, bowler })
@@ -25,7 +19,7 @@ test "a bowler who is eligible may not be safe" {
 }
 
 test "there's no plan without overs to share out, but the names are still checked" {
-  var finished = start_with(1)
+  var finished = start_with(innings: 1)
   bowl_overs(edit finished, "Bea")
   for game in [finished, start(Competition {})] {
     expect game.plan(game.fielders()) is none
@@ -36,7 +30,7 @@ test "there's no plan without overs to share out, but the names are still checke
 }
 
 test "a bowler who isn't named finishes their over, and bowls no other" {
-  var game = start_with(6)
+  var game = start_with(innings: 6)
   bowl_balls(edit game, "Eve", 1)
   expect order(game, "Bea") == "Eve Bea"
   expect order(game, "") == "Eve"
@@ -47,7 +41,7 @@ test "a bowler who isn't named finishes their over, and bowls no other" {
 }
 
 test "time owed has to be gone when the over starts, and part of an over is rounded down" {
-  var game = start_with(4)
+  var game = start_with(innings: 4)
   miss(edit game, "Bea", 3)
   bowl_balls(edit game, "Eve", 2)
   expect order(game, "Bea Cat Dee", pace: 5) == "Eve Bea Cat Bea"
@@ -56,7 +50,7 @@ test "time owed has to be gone when the over starts, and part of an over is roun
 }
 
 test "an over that's split by stumps counts in the new day and spell" {
-  var game = start_with(20)
+  var game = start_with(spell: 2, day: 4, innings: 20)
   bowl_balls(edit game, "Ann", 1)
   game.record(:stumps)
   wait(edit game, 600)
@@ -65,14 +59,15 @@ test "an over that's split by stumps counts in the new day and spell" {
 }
 
 test "a slow plan goes on past the end of the day's clock" {
-  expect order(start_with(50), "Bea Cat", pace: 60) == "Bea Cat ".repeat(25).trim()
+  expect order(start_with(innings: 50), "Bea Cat", pace: 60) == "Bea Cat ".repeat(25).trim()
 }
 
 test "a plan that's too long is refused, but not a short one in a long innings" {
-  expect order(start_with(1000), "Bea Cat") == "Bea Cat ".repeat(500).trim()
-  expect start_with(1001).plan(names("Bea Cat")) fails :too_many_overs(1000)
-  expect order(start_with(Int.max_value(), per_bowler: 2), "Bea Cat") == "Bea Cat Bea Cat"
-  expect start_with(20).plan(names("Ann Bea Cat"), max_steps: 50) fails :too_many_steps(50)
+  expect order(start_with(innings: 1000), "Bea Cat") == "Bea Cat ".repeat(500).trim()
+  expect start_with(innings: 1001).plan(names("Bea Cat")) fails :too_many_overs(1000)
+  expect order(start_with(innings: Int.max_value(), per_bowler: 2), "Bea Cat") == "Bea Cat Bea Cat"
+  expect start_with(spell: 2, day: 4, innings: 20)
+    .plan(names("Ann Bea Cat"), max_steps: 50) fails :too_many_steps(50)
 }
 
 fn plan_with_last(game: Match, bowlers: Str, last: Str) -> Plan {
@@ -84,7 +79,7 @@ fn order_with_last(game: Match, bowlers: Str, last: Str) -> Text {
 }
 
 test "a bowler who is safe may not be safe with another kept for last" {
-  var game = start_with(6, per_bowler: 2)
+  var game = start_with(innings: 6, per_bowler: 2)
   bowl_overs(edit game, "Bea Dee")
   plan = plan_with_last(game, "Bea Dee Cat", "Bea")
   expect (plan.covered, plan.safe_next) == (4, names("Bea Cat"))
@@ -93,7 +88,9 @@ test "a bowler who is safe may not be safe with another kept for last" {
 }
 
 test "a bowler who can't have the last over gets no plan, though the overs can be covered" {
-  var injured = start_with(3), owing = start_with(3), needed_sooner = start_with(5, per_bowler: 2)
+  var injured = start_with(innings: 3)
+  var owing = start_with(innings: 3)
+  var needed_sooner = start_with(innings: 5, per_bowler: 2)
   injured.record(:injured("Bea"))
   miss(edit owing, "Bea", 9)
   bowl_overs(edit needed_sooner, "Bea Eve")
@@ -108,12 +105,12 @@ test "a bowler who can't have the last over gets no plan, though the overs can b
 
 test "a run that stops short doesn't count, even if it ends with the kept bowler" {
   overs_left = each(5, 1001, Int.max_value())
-  expect plan_with_last(start_with(overs_left, per_bowler: 2), "Bea Cat", "Cat")
+  expect plan_with_last(start_with(innings: overs_left, per_bowler: 2), "Bea Cat", "Cat")
     == Plan { overs_left, covered: 4, safe_next: names("Bea Cat"), safe_with_last: [], overs: [] }
 }
 
 test "a last over that has begun goes to whoever can finish it" {
-  var game = start_with(1)
+  var game = start_with(innings: 1)
   bowl_balls(edit game, "Eve", 2)
   expect order_with_last(game, "Bea Eve", "Eve") == "Eve"
   expect order_with_last(game, "Bea Eve", "Bea") == ""
@@ -124,7 +121,7 @@ test "a last over that has begun goes to whoever can finish it" {
 }
 
 test "only one of the plan's bowlers can be kept for last, even if there's no plan" {
-  var begun = start_with(6), finished = start_with(1)
+  var begun = start_with(innings: 6), finished = start_with(innings: 1)
   bowl_balls(edit begun, "Eve", 1)
   bowl_overs(edit finished, "Bea")
   name = each("Eve", "Zoe", "Max", "")
@@ -137,12 +134,13 @@ test "only one of the plan's bowlers can be kept for last, even if there's no pl
 }
 
 test "a plan that keeps a bowler for last has the same limit on its length" {
-  expect order_with_last(start_with(1000), "Bea Cat", "Bea") == "Cat Bea ".repeat(500).trim()
-  expect start_with(1001).plan(names("Bea Cat"), last: "Bea") fails :too_many_overs(1000)
+  expect order_with_last(start_with(innings: 1000), "Bea Cat", "Bea")
+    == "Cat Bea ".repeat(500).trim()
+  expect start_with(innings: 1001).plan(names("Bea Cat"), last: "Bea") fails :too_many_overs(1000)
 }
 
 test "wherever the steps run out, an attempt keeps what doesn't depend on that search" {
-  game = start_with(9, per_bowler: 3)
+  game = start_with(spell: 2, day: 4, innings: 9, per_bowler: 3)
   bowlers = names("Ann Bea Cat Dee")
   whole = plan_with_last(game, "Ann Bea Cat Dee", "Ann")
   var outcomes = Set<Text>()

@@ -1,11 +1,6 @@
 import ./bowling { Match }
 import ./competition { Competition }
-import ./helpers { bowl_balls, bowl_overs, start, wait }
-
-// Ann is the only one whom the rule covers.
-fn start_with(spell: Int, day: Int = 10) -> Match {
-  start(Competition { age_rules: [AgeRule { max_age: 13, spell, day }], long_break: 40 })
-}
+import ./helpers { bowl_balls, bowl_overs, start, start_with, wait }
 
 fn spells_of(game: Match, name: Str) -> List<List<Int>> {
   game.spells(name).map(spell => spell.overs.map(over => over.number))
@@ -24,7 +19,7 @@ test "overs are joined into spells, across a change of ends" {
 }
 
 test "spells are kept past long breaks, innings and nights" {
-  var game = start_with(spell: 5)
+  var game = start_with(spell: 5, long_break: 40)
   bowl_overs(edit game, "Ann Bea Ann Bea")
   game.record(:interval)
   wait(edit game, 40)
@@ -70,7 +65,7 @@ test "a spell that's cut short has to be rested too" {
 }
 
 test "a long break ends the rest, even if it's part interval and part stoppage" {
-  var game = start_with(spell: 1)
+  var game = start_with(spell: 1, long_break: 40)
   bowl_overs(edit game, "Ann Bea")
   game.record(:interval)
   wait(edit game, 20)
@@ -82,7 +77,7 @@ test "a long break ends the rest, even if it's part interval and part stoppage" 
 }
 
 test "short breaks don't add up, and nor does time in play" {
-  var game = start_with(spell: 1)
+  var game = start_with(spell: 1, long_break: 40)
   bowl_overs(edit game, "Ann Bea")
   for _ in 0..2 {
     wait(edit game, 60)
@@ -95,7 +90,7 @@ test "short breaks don't add up, and nor does time in play" {
 }
 
 test "a spell carries on after a quick follow-on" {
-  var game = start_with(spell: 2)
+  var game = start_with(spell: 2, long_break: 40)
   bowl_overs(edit game, "Ann")
   game.record(:new_innings("Hawks"))
   wait(edit game, 10)
@@ -105,7 +100,7 @@ test "a spell carries on after a quick follow-on" {
 }
 
 test "the daily limit outlasts breaks and innings, but not the night" {
-  var game = start_with(spell: 5, day: 2)
+  var game = start_with(spell: 5, day: 2, long_break: 40)
   bowl_overs(edit game, "Ann Bea Ann")
   game.record(:new_innings("Hawks"))
   wait(edit game, 60)
