@@ -16,6 +16,15 @@ test "a fault in the scorebook exits with 1" with scenarios {
   })
 }
 
+test "a no-ball is part of an over" with scenarios {
+  book = teams("13 Ann, Bea, Cat, Dee", owls: "Yan, Zoe")
+    + "10:00 play\n10:00 over Ann\n10:04 no-ball Ann\n10:08 over Bea\n"
+  with_tool(() => {
+    expect run_with(no_rules, book)
+      == failure(1, "line 11: Ann may not bowl: bowled in the last over")
+  })
+}
+
 test "two lines that are joined by a lone carriage return are refused" with scenarios {
   message = "there's a line break inside the line, and only a line feed can end one"
   players = teams("13 Ann, Bea, Cat", owls: "Xia, Yan, Zoe")
@@ -44,6 +53,15 @@ test "a missing file or a bad rule exits with 2" with scenarios {
     scenarios.write_file("rules", `{"age_rules": [` + "{rule}, {rule}" + `]}`)
     expect run_command("rules demo")
       == failure(2, "in the rules: there are two rules for players up to 13")
+  })
+}
+
+test "a misspelled rule is refused, even if it's otherwise whole" with scenarios {
+  competition = `{"age_rule": [{"max_age": 13, "spell": 4, "day": 8}]}`
+  book = teams("13 Ann, Bea, Cat, Dee", owls: "Yan, Zoe") + "10:00 play\n"
+  with_tool(() => {
+    expect run_with(competition, book)
+      == failure(2, "in the rules: line 1: age_rule isn't allowed here. Did you mean age_rules?")
   })
 }
 

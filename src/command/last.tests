@@ -213,6 +213,34 @@ test "there's no plan if the bowler can't be kept for last" with scenarios {
   })
 }
 
+test "nobody is safe if the kept bowler is needed sooner" with scenarios {
+  competition = `{"overs": {"innings": 6, "per_bowler": 2}}`
+  book = teams("13 Ann, Bea, Cat, Dee", owls: "Yan, Zoe")
+    + "10:00 play\n10:00 over Ann\n10:04 over Bea\n10:08 over Ann\n"
+  stdout = """
+    Day 1, 10:08, in play. Hawks have bowled 3.0 overs of innings 1.
+
+    May bowl: Bea, Cat, Dee
+    May not bowl:
+      Ann bowled in the last over; has reached the limit of 2 overs in an innings.
+        Earliest: their team's next innings in the field.
+    Not until their team fields: Yan, Zoe
+
+    Overs bowled:
+      Bea: innings 1 of 2
+      Cat: innings 0 of 2
+    Overs covered: 3 of 3
+    Safe next: Cat
+    Safe with Bea last: nobody
+
+    """
+
+  with_tool(() => {
+    expect run_with(competition, book, "--plan --with Bea --with Cat --last Bea")
+      == CommandResult { stdout }
+  })
+}
+
 test "--last needs a plan, and one of its bowlers" with scenarios {
   book = teams("Ann, Bea, Cat, Dee, Eve") + "10:00 play\n10:00 over Ann\n10:04 over Bea\n"
   with_tool(() => {

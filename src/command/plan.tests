@@ -136,6 +136,38 @@ test "a plan waits for a rest and for time owed, after an over by someone unname
   })
 }
 
+test "an over that changed hands counts for both of its bowlers" with scenarios {
+  competition = `{"overs": {"innings": 10, "per_bowler": 2}}`
+  book = teams("13 Ann, Bea, Cat, Dee", owls: "Yan, Zoe")
+    + "10:00 play\n10:00 over Ann\n10:04 wide Bea\n10:04 injured Bea\n10:05 no-ball Cat\n"
+    + "10:05 ball Cat\n10:06 fit Bea\n10:07 over Cat\n"
+  stdout = """
+    Day 1, 10:07, in play. Hawks have bowled 2.0 overs of innings 1.
+
+    May bowl: Ann, Dee
+    May not bowl:
+      Bea bowled in the last over.
+        Earliest: over 4.
+      Cat bowled in the last over.
+        Earliest: over 4.
+    Not until their team fields: Yan, Zoe
+
+    Overs bowled:
+      Ann: innings 1 of 2
+      Bea: innings 1 of 2
+      Cat: innings 1 of 2
+      Dee: innings 0 of 2
+    Overs covered: 5 of 8
+    Safe next: Ann, Dee
+    Plan: 3 Ann, 4 Bea, 5 Dee, 6 Cat, 7 Dee
+
+    """
+
+  with_tool(() => {
+    expect run_with(competition, book, "--plan") == CommandResult { stdout }
+  })
+}
+
 test "a plan covers what it can without an injured bowler" with scenarios {
   book = teams("Ann, Bea, Cat")
     + "14:00 play\n14:00 over Ann\n14:04 over Bea\n14:08 ball Cat\n14:09 injured Cat\n"

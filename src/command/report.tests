@@ -65,6 +65,96 @@ test "the end of a long break is given only in a break, and while someone is res
   })
 }
 
+test "an interval and the stoppage after it are one break" with scenarios {
+  competition = `{"age_rules": [{"max_age": 13, "spell": 3, "day": 6}], "long_break": 30}`
+  book = teams("13 Ann, Bea, Cat, Dee", owls: "Yan, Zoe")
+    + "10:00 play\n10:00 over Ann\n10:04 over Bea\n10:08 over Cat\n10:12 over Ann\n"
+    + "10:16 over Cat\n10:20 over Bea\n10:24 over Ann\n10:28 interval\n10:40 stoppage\n"
+  stdout = """
+    Day 1, 10:57, in a stoppage. Hawks have bowled 7.0 overs of innings 1.
+
+    May bowl: Bea, Cat, Dee
+    May not bowl:
+      Ann bowled in the last over; has 6 overs of rest left after a spell of 3.
+        Earliest: over 14.
+    Not until their team fields: Yan, Zoe
+    If this break lasts until 10:58, everyone will have rested.
+
+    """
+
+  with_tool(() => {
+    expect run_with(competition, book, "--at 10:57") == CommandResult { stdout }
+  })
+}
+
+test "play past midnight is still the same day" with scenarios {
+  competition =
+    `{"age_rules": [{"max_age": 15, "spell": 5, "day": 10}, {"max_age": 13, "spell": 2, "day": 2}]}`
+  book = teams("13 Ann, 15 Bea, Cat, Dee", owls: "Yan, Zoe")
+    + "23:40 play\n23:40 over Ann\n23:44 over Bea\n23:48 over Ann\n23:52 over Bea\n"
+    + "23:56 off Bea\n23:56 over Cat\n24:02 on Bea\n"
+  stdout = """
+    Day 1, 24:02, in play. Hawks have bowled 5.0 overs of innings 1.
+
+    May bowl: Dee
+    May not bowl:
+      Ann has reached the limit of 2 overs in a day; has 2 overs of rest left after a spell of 2.
+        Earliest: tomorrow.
+      Bea owes 6 minutes.
+        Earliest: 24:08, but not in over 8.
+      Cat bowled in the last over.
+        Earliest: over 7.
+    Not until their team fields: Yan, Zoe
+
+    """
+
+  with_tool(() => {
+    expect run_with(competition, book) == CommandResult { stdout }
+  })
+}
+
+test "time owed stops at the cap, and a short or excused absence is free" with scenarios {
+  competition = `{"time_owed": {"grace": 8, "cap": 30}}`
+  book = teams("13 Ann, Bea, Cat, Dee", owls: "Yan, Zoe")
+    + "10:00 play\n10:00 off Ann\n10:00 off-excused Bea\n10:42 off Cat\n10:50 on Ann\n"
+    + "10:50 on Bea\n10:50 on Cat\n"
+  stdout = """
+    Day 1, 10:55, in play. Hawks have bowled 0.0 overs of innings 1.
+
+    May bowl: Bea, Cat, Dee
+    May not bowl:
+      Ann owes 25 minutes.
+        Earliest: 11:20.
+    Not until their team fields: Yan, Zoe
+
+    """
+
+  with_tool(() => {
+    expect run_with(competition, book, "--at 10:55") == CommandResult { stdout }
+  })
+}
+
+test "batting may work time off, though the breaks between innings don't" with scenarios {
+  competition = `{"time_owed": {"batting_counts": true}}`
+  book = teams("13 Ann, Bea, Cat, Dee", owls: "Yan, Zoe")
+    + "10:00 play\n10:00 off Ann\n10:00 over Bea\n10:30 on Ann\n10:30 innings Owls\n"
+    + "10:40 play\n10:40 over Yan\n11:00 innings Hawks\n11:10 play\n"
+  stdout = """
+    Day 1, 11:10, in play. Hawks have bowled 0.0 overs of innings 3.
+
+    May bowl: Bea, Cat, Dee
+    May not bowl:
+      Ann owes 10 minutes.
+        Earliest: 11:20.
+    Not until their team fields: Yan, Zoe
+
+    """
+
+  with_tool(() => {
+    expect run_with(competition, book) == CommandResult { stdout }
+  })
+}
+
 // Cat is off for 20 minutes, and has worked off one of them when lunch begins.
 const until_lunch = teams("13 Ann, Bea, Cat, Dee")
   + "11:38 play\n11:39 off Cat\n11:40 over Ann\n11:55 over Bea\n11:59 on Cat\n12:00 interval\n"
