@@ -164,3 +164,22 @@ test "wherever the steps run out, an attempt keeps what doesn't depend on that s
 
   expect outcomes.keys() == names("nothing part all")
 }
+
+// A change to the search that moves these counts also changes which plans are refused.
+test "a search takes just so many steps" {
+  var owing = start_with(spell: 2, day: 4, innings: 12, per_bowler: 3)
+  miss(edit owing, "Bea", 25)
+  cases: List<(Match, Text?, Int)> = [
+    (start_with(spell: 2, day: 4, innings: 12, per_bowler: 3), none, 455),
+    (start_with(spell: 2, day: 4, innings: 12, per_bowler: 3), "Ann", 477),
+    (start_with(spell: 3, day: 5, innings: 15, per_bowler: 3, places: 3), none, 845),
+    (start_with(spell: 3, day: 5, innings: 15, per_bowler: 3, places: 3), "Cat", 886),
+    (owing, none, 504),
+  ]
+
+  bowlers = names("Ann Bea Cat Dee")
+  for (game, last, steps) in cases {
+    expect game.attempt_plan(bowlers, max_steps: steps, last: last).refusal is none
+    expect game.attempt_plan(bowlers, max_steps: steps - 1, last: last).refusal is not none
+  }
+}
