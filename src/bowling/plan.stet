@@ -44,26 +44,9 @@ pub fn Match.plan(
   max_steps: Int = default_max_steps,
   last: Str? = none,
 ) -> Plan? fails PlanRefusal {
+  // Whatever this gives, `attempt_plan` gives with no refusal. So the claims there cover it too.
   claim if succeeds {
-    (result is none) == (@limits.innings is none or @is_out_of_overs())
-  }
-
-  claim if succeeds and result is some(plan) {
-    @accepts(plan.overs, pace)
-      and @limits.innings is some(limit)
-      and plan.overs_left == limit - @innings.completed.size
-  }
-
-  // A plan that keeps a bowler for last ends with them, and never stops short of the innings' end.
-  claim if succeeds and result is some(plan) and last is some(name) {
-    if plan.overs.last() is some(over) {
-      over.bowler == name and over.number == @limits.innings and plan.overs.size == plan.overs_left
-    }
-  }
-
-  claim if last is some(name) and not bowlers.any(bowler => bowler == name) { fails }
-  claim if succeeds and result is some(plan) and last is none {
-    plan.safe_with_last is none and plan.overs.size == plan.covered
+    @attempt_plan(bowlers, pace, max_steps, last) == PlanAttempt { plan: result }
   }
 
   attempt = @attempt_plan(bowlers, pace, max_steps, last)
@@ -72,7 +55,7 @@ pub fn Match.plan(
 }
 
 // The same, but it fails only for a bad name. A search that's too long leaves what was found before
-// it.
+// it. This is what the command prints.
 pub fn Match.attempt_plan(
   self,
   bowlers: [Text],
@@ -84,71 +67,116 @@ pub fn Match.attempt_plan(
     == (@are_different_fielders(bowlers)
       and (last is not some(name) or bowlers.any(bowler => bowler == name)))
 
+  claim if succeeds and result.refusal is none {
+    (result.plan is none) == (@limits.innings is none or @is_out_of_overs())
+  }
+
+  claim if succeeds and result.plan is some(plan) {
+    @accepts(plan.overs, pace)
+      and @limits.innings is some(limit)
+      and plan.overs_left == limit - @innings.completed.size
+  }
+
+  claim if succeeds and result.plan is some(plan) and last is none {
+    plan.safe_with_last is none and plan.overs.size == plan.covered
+  }
+
+  // A plan that keeps a bowler for last ends with them, and never stops short of the innings' end.
+  claim if succeeds and result.plan is some(plan) and last is some(name) {
+    if plan.overs.last() is some(over) {
+      over.bowler == name and over.number == @limits.innings and plan.overs.size == plan.overs_left
+    }
+  }
+
   // Nothing is guessed in place of a search that was refused.
   claim if succeeds and result.refusal is not none and result.plan is some(plan) {
     last is not none and plan.safe_with_last is none and plan.overs.is_empty()
   }
 
   named = @named_fielders(bowlers)
-  var kept: Int? = none
-  if last is some(name) {
-    kept = bowlers.find_where(each => each == name) else fail PlanRefusal.last_not_named(name)
+  if last is some(name) and not bowlers.has(name) { fail PlanRefusal.last_not_named(name) }
+
+  rota = @rota(named, pace) else return PlanAttempt {}
+  attempt = rota.attempt(last, max_steps)
+  if attempt.plan is some(plan) and not @accepts(plan.overs, pace) {
+    panic("the search keeps to the match's rules")
   }
 
-  limit = @limits.innings else return PlanAttempt {}
-  overs_left = limit - @innings.completed.size
-  if overs_left <= 0 { return PlanAttempt {} }
+  attempt
+}
 
+// The overs that are to be shared out, and who may have them, in order of preference.
+data Rota { first_over: Int, overs_left: Int, places: Int, bowlers: List<Bowler> }
+data Bowler { name: Text, candidate: Candidate }
+
+// Keeping a bowler for last takes a second search. If only that one is refused, the first still
+// says how many overs are covered and who is safe.
+fn Rota.attempt(self, last: Str?, max_steps: Int) -> PlanAttempt {
+  longest = @longest_plan(max_steps) catch refusal { return PlanAttempt { refusal } }
+  name = last else return PlanAttempt { plan: longest }
+  plan = @plan_ending_with(name, longest, max_steps) catch refusal {
+    return PlanAttempt { plan: Plan { ..longest, overs: [] }, refusal }
+  }
+
+  PlanAttempt { plan }
+}
+
+fn Rota.longest_plan(self, max_steps: Int) -> Plan fails PlanRefusal {
   // One over past the limit is enough to tell whether a run is too long.
-  overs = min(overs_left, max_plan_overs + 1)
+  overs = min(@overs_left, max_plan_overs + 1)
+  run = search.longest_run(@candidates(), @places, u16(overs), max_steps) catch _ {
+    fail PlanRefusal.too_many_steps(max_steps)
+  }
+
+  covered = run.order.size
+  if covered > max_plan_overs { fail PlanRefusal.too_many_overs(max_plan_overs) }
+
+  Plan { overs_left: @overs_left, covered, safe_next: @names(run.safe), overs: @overs(run.order) }
+}
+
+fn Rota.plan_ending_with(self, last: Str, longest: Plan, max_steps: Int) -> Plan fails PlanRefusal {
+  if longest.covered < @overs_left { return Plan { ..longest, safe_with_last: [], overs: [] } }
+
+  index = @bowlers.find_where(bowler => bowler.name == last) else panic("the name was checked")
+  run = search.run_ending_with(index, @candidates(), @places, u16(@overs_left), max_steps) catch _ {
+    fail PlanRefusal.too_many_steps(max_steps)
+  }
+
+  Plan { ..longest, safe_with_last: @names(run.safe), overs: @overs(run.order) }
+}
+
+fn Rota.candidates(self) -> List<Candidate> { @bowlers.map(bowler => bowler.candidate) }
+
+// The search knows each bowler by their index.
+fn Rota.names(self, indexes: [Int]) -> List<Text> { indexes.map(index => @bowlers[index].name) }
+
+fn Rota.overs(self, order: [Int]) -> List<PlannedOver> {
+  List.filled_by(order.size, at => PlannedOver {
+    number: @first_over + at,
+    bowler: @bowlers[order[at]].name,
+  })
+}
+
+// It's none if the innings has no limit, or no overs left.
+fn Match.rota(self, named: [Player], pace: Pace) -> Rota? {
+  limit = try @limits.innings
+  overs_left = limit - @innings.completed.size
+  if overs_left <= 0 { return none }
+
   places = @extra_overs_left() else 0
-  var names = copy bowlers
-  var candidates = named.map(player => @candidate(player, places > 0, pace))
-  if @over_holder() is some(holder) and not bowlers.has(holder) {
-    names.push(holder)
-    candidates.push(Candidate { if_bowling: allowance.spent, if_missing: allowance.spent })
-  }
-
-  longest = search.longest_run(candidates, places, u16(overs), max_steps) catch _ {
-    return PlanAttempt { refusal: :too_many_steps(max_steps) }
-  }
-
-  covered = longest.order.size
-  if covered > max_plan_overs {
-    return PlanAttempt { refusal: :too_many_overs(max_plan_overs) }
-  }
-
-  safe_next = longest.safe.map(index => names[index])
-  so_far = Plan { overs_left, covered, safe_next, overs: [] }
-  run = match kept {
-    none => longest
-    some(_) if covered < overs_left => search.no_run
-    some(index) => search.run_ending_with(
-      index,
-      candidates,
-      places,
-      u16(overs),
-      max_steps,
-    ) catch _ {
-      return PlanAttempt { plan: so_far, refusal: :too_many_steps(max_steps) }
-    }
-  }
-
-  first = @over().number
-  planned = List.filled_by(run.order.size, i => PlannedOver {
-    number: first + i,
-    bowler: names[run.order[i]],
+  var bowlers = named.map(player => Bowler {
+    name: player.name,
+    candidate: @candidate(player, places > 0, pace),
   })
 
-  if not @accepts(planned, pace) { panic("the search keeps to the match's rules") }
-
-  safe_with_last: List<Text>? = if kept is none {
-    none
-  } else {
-    run.safe.map(index => names[index])
+  // A bowler who has to finish the present over does so even if they aren't named, and has no
+  // other.
+  if @over_holder() is some(holder) and not named.any(player => player.name == holder) {
+    candidate = Candidate { if_bowling: allowance.spent, if_missing: allowance.spent }
+    bowlers.push(Bowler { name: holder, candidate })
   }
 
-  PlanAttempt { plan: Plan { ..so_far, safe_with_last, overs: planned } }
+  Rota { first_over: @over().number, overs_left, places, bowlers }
 }
 
 fn Match.named_fielders(self, names: [Text]) -> List<Player> {
