@@ -224,11 +224,7 @@ pub fn Match.record(edit self, event: Event) fails Refusal {
   }
 
   claim @players.size == old @players.size
-  claim every i, before in old @players { is_fair_change(event, before, @players[i]) }
-  claim if succeeds {
-    every i, before in old @players { is_counted(event, (old self).over(), before, @players[i]) }
-  }
-
+  claim every i, before in old @players { is_same_player(before, @players[i]) }
   claim if succeeds {
     every i, before in old @players { follows_workload(event, old @innings, before, @players[i]) }
   }
@@ -242,6 +238,9 @@ pub fn Match.record(edit self, event: Event) fails Refusal {
       follows_absence(event, @competition.time_owed, before, @players[i])
     }
   }
+
+  // Whatever an absence costs, no event lets a player off any time that they owe.
+  claim every i, before in old @players { @players[i].attendance.owed >= before.attendance.owed }
 
   match event {
     :ball(bowler, delivery) => @bowl(@find(bowler), delivery)

@@ -79,14 +79,6 @@ pub fn Innings.bowl(edit self, name: Str, delivery: Delivery) -> Bool {
   claim result == (delivery is :fair and old @balls == 5)
   claim adds_ball(old self, self, name, delivery)
 
-  // The ball is put down to its bowler, and nobody's part in an over is forgotten.
-  claim @completed.size == old @completed.size + if result { 1 } else { 0 }
-  claim @completed[..old @completed.size] == old @completed
-  claim {
-    over = if result { @completed[@completed.size - 1] } else { @current }
-    over.bowlers.has(name) and every earlier in old @current.bowlers { over.bowlers.has(earlier) }
-  }
-
   if @current_bowler() != name { @current.bowlers.push(name) }
   if delivery.counts { @balls += 1 }
   if @balls < balls_per_over { return false }

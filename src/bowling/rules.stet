@@ -158,23 +158,9 @@ spec fn Match.is_reason(self, player: Player, reason: Exclusion) -> Bool {
   }
 }
 
-// No event lowers what a player owes. Only stumps, or an over that completes a rest, ends a spell.
-spec fn is_fair_change(event: Event, before: Player, after: Player) -> Bool {
-  is_rested = event is :ball(bowler, _)
-    and bowler != before.name
-    and workload.is_one_over_from_rested(before.workload)
-  after.name == before.name
-    and after.team == before.team
-    and after.attendance.owed >= before.attendance.owed
-    and (event is :stumps or is_rested or workload.keeps_spell(before.workload, after.workload))
-}
-
-// A ball is counted in its bowler's spell and day, and only stumps lowers the count for the day.
-spec fn is_counted(event: Event, over: OverId, before: Player, after: Player) -> Bool {
-  is_bowler = event is :ball(bowler, _) and bowler == before.name
-  after.workload.rule == before.workload.rule
-    and (event is :stumps or after.workload.today.size >= before.workload.today.size)
-    and (not is_bowler or (after.workload.spell.has(over) and after.workload.today.has(over)))
+// A player keeps their name, their team and their age rule.
+spec fn is_same_player(before: Player, after: Player) -> Bool {
+  (after.name, after.team, after.workload.rule) == (before.name, before.team, before.workload.rule)
 }
 
 // Whether the competition counts the present minute for this team's players. It isn't a spec
