@@ -170,8 +170,8 @@ spec fn is_on_and_owes(player: Player, minutes: Int) -> Bool {
   player.attendance.absence is none and player.attendance.owed == max(minutes, 0)
 }
 
-// A bowler who is back within three overs, at either end, is in the same spell, unless the day has
-// ended or there was a long break.
+// A bowler who is back after missing no more than the two overs that it takes to change ends is in
+// the same spell, even in a new innings, unless the day has ended or there was a long break.
 fn never_gains_a_spell_by_changing_ends(
   take start: Match,
   name: Text,
@@ -180,19 +180,18 @@ fn never_gains_a_spell_by_changing_ends(
 ) -> Bool {
   claim result
 
-  var game = start
+  var game = start, missed = 0
   first = game.over()
   if not game.take_step(:event(:ball(name, kinds[0]))) { return true }
   earlier = game.spells(name) catch _ { return false }
 
   for step in steps {
-    invariant game.innings.number == first.innings
-    invariant first.number <= game.innings.completed.size + 1 <= first.number + 3
+    invariant missed <= 2
     invariant every player in game.players {
       player.name != name
         or (workload.lists_spells(earlier, player.workload)
           and player.workload.spell.last() == first
-          and player.workload.missed == max(game.innings.completed.size - first.number, 0))
+          and player.workload.missed == missed)
     }
 
     if step is :event(:ball(bowler, _)) and bowler == name { break }
@@ -201,15 +200,19 @@ fn never_gains_a_spell_by_changing_ends(
       return true
     }
 
+    over = game.over()
     _ = game.take_step(step)
-    if game.over().innings != first.innings or game.over().number > first.number + 3 { return true }
+    if over != first and game.over() == OverId { ..over, number: over.number + 1 } { missed += 1 }
+    if missed > 2 { return true }
   }
 
   second = game.over()
   if not game.take_step(:event(:ball(name, kinds[1]))) { return true }
   later = game.spells(name) catch _ { return false }
   later.size == earlier.size
+    and earlier.last() is some(before)
     and later.last() is some(spell)
     and spell.overs.has(first)
     and spell.overs.has(second)
+    and spell.overs.size == before.overs.size + Int(second != first)
 }

@@ -180,23 +180,3 @@ pub fn Workload.end_day(edit self) {
   @refresh()
   @today.clear()
 }
-
-// The bowler has an over at one end, misses the two that it takes to change, and bowls at the
-// other. If they're allowed to, both overs are in the same spell.
-pub fn changing_ends_keeps_spell(take start: Workload, overs: [OverId; 4]) -> Bool {
-  require overs[0] != overs[3]
-
-  claim result
-
-  var workload = start
-  if not workload.allows(overs[0]) { return true }
-  workload.bowl(overs[0])
-  length = workload.spell.size
-
-  workload.complete_over(overs[0])
-  workload.complete_over(overs[1])
-  workload.complete_over(overs[2])
-  if not workload.allows(overs[3]) { return true }
-  workload.bowl(overs[3])
-  workload.spell.size == length + 1
-}
