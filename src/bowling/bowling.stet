@@ -9,7 +9,7 @@ import ./attendance { Absence, Activity }
 import ./competition
 import ./innings { Innings }
 import ./player { Player }
-import ./search { Candidate }
+import ./search { Candidate, Run }
 import ./workload
 
 pub type Minutes = competition.Minutes

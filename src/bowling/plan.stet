@@ -124,10 +124,7 @@ fn Rota.attempt(self, last: Str?, max_steps: Int) -> PlanAttempt {
 fn Rota.longest_plan(self, max_steps: Int) -> Plan fails PlanRefusal {
   // One over past the limit is enough to tell whether a run is too long.
   overs = min(@overs_left, max_plan_overs + 1)
-  run = search.longest_run(@candidates(), @places, u16(overs), max_steps) catch _ {
-    fail PlanRefusal.too_many_steps(max_steps)
-  }
-
+  run = @longest_run(overs, max_steps)
   covered = run.order.size
   if covered > max_plan_overs { fail PlanRefusal.too_many_overs(max_plan_overs) }
 
@@ -138,14 +135,16 @@ fn Rota.plan_ending_with(self, last: Str, longest: Plan, max_steps: Int) -> Plan
   if longest.covered < @overs_left { return Plan { ..longest, safe_with_last: [], overs: [] } }
 
   index = @bowlers.find_where(bowler => bowler.name == last) else panic("the name was checked")
-  run = search.run_ending_with(index, @candidates(), @places, u16(@overs_left), max_steps) catch _ {
-    fail PlanRefusal.too_many_steps(max_steps)
-  }
-
+  run = @longest_run(@overs_left, max_steps, last: u32(index))
   Plan { ..longest, safe_with_last: @names(run.safe), overs: @overs(run.order) }
 }
 
-fn Rota.candidates(self) -> List<Candidate> { @bowlers.map(bowler => bowler.candidate) }
+fn Rota.longest_run(self, overs: Int, max_steps: Int, last: u32? = none) -> Run fails PlanRefusal {
+  candidates = @bowlers.map(bowler => bowler.candidate)
+  search.longest_run(candidates, @places, u16(overs), max_steps, last) catch _ {
+    fail PlanRefusal.too_many_steps(max_steps)
+  }
+}
 
 // The search knows each bowler by their index.
 fn Rota.names(self, indexes: [Int]) -> List<Text> { indexes.map(index => @bowlers[index].name) }

@@ -1,5 +1,9 @@
-// Finds the longest run of overs that some bowlers can bowl between them. It tries every order,
-// apart from those that it has tried in another form, or in which too few overs are left to bowl.
+// Finds the longest run of overs that some bowlers can bowl between them. If one of them is kept
+// for last, it looks only for a run of all the overs that ends with that bowler.
+//
+// Both searches first list the states that a bowler can be in, and make tables of what one bowler
+// could do from each. They then try every order, apart from those that they've tried in another
+// form, or in which the tables show that too few overs are left to bowl.
 
 import ./allowance { Allowance }
 
@@ -11,7 +15,7 @@ pub data Candidate { if_bowling: Allowance?, if_missing: Allowance, takes_place:
 // longest run that takes the lowest index that it can in each over.
 pub data Run { safe: List<Int>, order: List<Int> }
 
-pub const no_run = Run { safe: [], order: [] }
+const no_run = Run { safe: [], order: [] }
 
 pub data OutOfSteps {}
 
@@ -21,61 +25,58 @@ type Id = u32
 // An allowance, as the states that it leads to.
 data State { bowled: Id?, missed: Id, takes_place: Bool }
 
-// What a bowler in some state could do in some number of overs, if others bowled the rest.
-data Outlook {
-  most: u16,
-  most_without_place: u16,
-  alike: Id,  // The first state that could bowl in just the same patterns.
-}
-
-// The same for a bowler who has to have the last of those overs. A count is 0 if they can't.
-data Finish { most: u16 = 0, most_without_place: u16 = 0 }
+// The most overs that one bowler could have out of some number, if others bowled the rest.
+data Outlook { most: u16 = 0, most_without_place: u16 = 0 }
 
 // The bowlers' states, the free places, the overs that are still to be covered, and the index of
 // any bowler who is kept for the last of them. A search may keep millions, so they're small.
-data Position { bowlers: List<Id>, places: u16, overs: u16, last: u32? = none }
+data Position { bowlers: List<Id>, places: u16, overs: u16, last: u32? }
 
 // Each over takes one place at most, so any more make no difference.
-fn Position.new(take bowlers: List<Id>, places: Int, overs: u16, last: u32? = none) -> Position {
+fn Position.new(take bowlers: List<Id>, places: Int, overs: u16, last: u32?) -> Position {
   Position { bowlers, places: u16(min(places, overs)), overs, last }
 }
 
+// Each table is indexed by a number of overs, and then by state.
 type Search {
   states: List<State> = [],
-  outlooks: List<List<Outlook>> = [],  // By the number of overs, and then by state.
-  finishes: List<List<Finish>> = [],   // Likewise, but only if a bowler is kept for last.
+  outlooks: List<List<Outlook>> = [],
+  // The outlooks of a bowler who has to have the last of those overs, with a count of 0 if they
+  // can't. It's empty unless a bowler is kept for last.
+  kept_outlooks: List<List<Outlook>> = [],
+  alike: List<List<Id>> = [],  // The first state that could bowl in just the same patterns.
   answers: Map<Position, Bool> = Map(),
   steps_left: Int,
 }
 
-// A run has at most `overs`. A step is a look at one bowler's state, for one over.
-pub fn longest_run(candidates: [Candidate], places: Int, overs: u16, max_steps: Int) -> Run
-    fails OutOfSteps {
-  var search = Search { steps_left: max_steps }
-  var position = Position.new(search.add_states(candidates, overs), places, overs)
-  search.add_outlooks(overs)
-  while not search.can_cover(position) { position.overs -= 1 }
-  search.first_run(position)
-}
-
-// The same for the runs of all the `overs` that end with the bowler `last`. The run is empty if
-// there are none.
-pub fn run_ending_with(
-  last: Int,
+// A run has at most `overs`. With `last`, it has all of them and ends with that bowler, or else
+// it's empty. A step is a look at one bowler's state, for one over.
+pub fn longest_run(
   candidates: [Candidate],
   places: Int,
   overs: u16,
   max_steps: Int,
+  last: u32? = none,
 ) -> Run fails OutOfSteps {
-  claim if succeeds and result.order.last() is some(index) {
-    index == last and result.order.size == overs
+  claim if succeeds and last is some(kept) and result.order.last() is some(index) {
+    index == kept and result.order.size == overs
   }
 
   var search = Search { steps_left: max_steps }
-  position = Position.new(search.add_states(candidates, overs), places, overs, u32(last))
-  search.add_outlooks(overs)
-  search.add_finishes(overs)
-  if search.can_cover(position) { search.first_run(position) } else { no_run }
+  var position = Position.new(search.add_states(candidates, overs), places, overs, last)
+  search.outlooks = outlook_table(search.states, overs, is_kept: false)
+  if last is not none {
+    search.kept_outlooks = outlook_table(search.states, overs, is_kept: true)
+  }
+
+  search.alike = alike_table(search.states, overs)
+
+  while not search.can_cover(position) {
+    if last is not none { return no_run }  // A shorter run wouldn't reach the last over.
+    position.overs -= 1
+  }
+
+  search.first_run(position)
 }
 
 // The overs have to be ones that can be covered.
@@ -137,51 +138,52 @@ fn Found.id(edit self, given: Allowance) -> Id {
   id
 }
 
-fn Search.add_outlooks(edit self, overs: Int) {
-  @outlooks.push(List.filled(@states.size, Outlook { most: 0, most_without_place: 0, alike: 0 }))
-  for count in 0..overs { @outlooks.push(one_over_further(@states, @outlooks[count])) }
+// Each row is worked out from the one for an over fewer.
+fn outlook_table(states: [State], overs: Int, is_kept: Bool) -> List<List<Outlook>> {
+  var rows: List<List<Outlook>> = [List.filled(states.size, Outlook {})]
+  for count in 0..overs {
+    rows.push(states.map(state => state.outlook(rows[count], is_kept and count > 0)))
+  }
+
+  rows
 }
 
-fn one_over_further(states: [State], later: [Outlook]) -> List<Outlook> {
-  var firsts = Map<State, Id>(), outlooks = List<Outlook>()
-  for id, state in states {
-    var outlook = later[state.missed]
-    var pattern = State { bowled: none, missed: outlook.alike, takes_place: false }
-    if state.bowled is some(next) {
-      bowled = later[next]
-      pattern = State { ..pattern, bowled: bowled.alike, takes_place: state.takes_place }
-      outlook.most = max(outlook.most, bowled.most + 1)
-      if not state.takes_place {
-        outlook.most_without_place = max(outlook.most_without_place, bowled.most_without_place + 1)
+// The better of missing the next over and bowling it, given the outlooks for the overs after it.
+// Until the last over, a kept bowler may only bowl one that leaves them able to have the last.
+fn State.outlook(self, later: [Outlook], must_bowl_later: Bool) -> Outlook {
+  var best = later[@missed]
+  next = @bowled else return best
+  rest = later[next]
+  least = Int(must_bowl_later)
+  if rest.most >= least { best.most = max(best.most, rest.most + 1) }
+  if rest.most_without_place >= least and not @takes_place {
+    best.most_without_place = max(best.most_without_place, rest.most_without_place + 1)
+  }
+
+  best
+}
+
+// With no overs to come, all states are alike. With one more, two are alike if they lead to states
+// that are, and both or neither would take a place.
+fn alike_table(states: [State], overs: Int) -> List<List<Id>> {
+  var rows: List<List<Id>> = [List.filled(states.size, u32(0))]
+  for count in 0..overs {
+    later = rows[count]
+    var firsts = Map<State, Id>(), row = List<Id>()
+    for id, state in states {
+      pattern = State {
+        bowled: state.bowled.map(next => later[next]),
+        missed: later[state.missed],
+        takes_place: state.takes_place and state.bowled is not none,
       }
+
+      row.push(firsts.get_or_insert(pattern, u32(id)))
     }
 
-    outlook.alike = firsts.get_or_insert(pattern, u32(id))
-    outlooks.push(outlook)
+    rows.push(row)
   }
 
-  outlooks
-}
-
-fn Search.add_finishes(edit self, overs: Int) {
-  @finishes.push(List.filled(@states.size, Finish {}))
-  for count in 0..overs {
-    @finishes.push(@states.map(state => finish_of(state, @finishes[count], count == 0)))
-  }
-}
-
-// `later` is for one over fewer. An over only counts if it's the last, or leaves them able to have
-// the last.
-fn finish_of(state: State, later: [Finish], is_last: Bool) -> Finish {
-  var finish = later[state.missed]
-  next = state.bowled else return finish
-  bowled = later[next]
-  if is_last or bowled.most > 0 { finish.most = max(finish.most, bowled.most + 1) }
-  if not state.takes_place and (is_last or bowled.most_without_place > 0) {
-    finish.most_without_place = max(finish.most_without_place, bowled.most_without_place + 1)
-  }
-
-  finish
+  rows
 }
 
 // Returns none if this bowler may not have the next over.
@@ -225,18 +227,19 @@ fn Search.can_cover(edit self, take given: Position) -> Bool {
 // Whether a bowler who is kept for last could still have that over.
 fn Search.can_finish(self, position: Position) -> Bool {
   last = position.last else return true
-  finish = @finishes[position.overs][position.bowlers[last]]
-  finish.most_without_place > 0 or (finish.most > 0 and position.places > 0)
+  kept = @kept_outlooks[position.overs][position.bowlers[last]]
+  kept.most_without_place > 0 or (kept.most > 0 and position.places > 0)
 }
 
 // Positions that differ only in who is who, or in what can't matter any more, become the same.
 // Those with the most to bowl come first, since a run is likeliest to be found by using them.
 fn Search.simplified(self, take given: Position) -> Position {
   outlooks = @outlooks[given.overs]
-  kept = given.last.map(index => outlooks[given.bowlers[index]].alike)
+  alike = @alike[given.overs]
+  kept = given.last.map(index => alike[given.bowlers[index]])
   var position = given
   position.bowlers.retain(id => outlooks[id].most > 0)
-  for edit id in position.bowlers { id = outlooks[id].alike }
+  for edit id in position.bowlers { id = alike[id] }
   position.bowlers.sort_by(id => (-Int(outlooks[id].most), id))
   position.last = kept.map(id => u32(position.bowlers.find(id) else panic("they can finish")))
   position
@@ -264,7 +267,7 @@ fn Search.most_overs(self, position: Position, overs: Int) -> Int {
 
   // The kept bowler has to hold an over back, and may need a place for it.
   own = outlooks[position.bowlers[last]]
-  finish = @finishes[position.overs][position.bowlers[last]]
+  finish = @kept_outlooks[position.overs][position.bowlers[last]]
   others_plain = plain - own.most_without_place
   others_extra = extra - (own.most - own.most_without_place)
   var most = 0

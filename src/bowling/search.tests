@@ -38,36 +38,36 @@ test "a search that runs out of steps gives no answer" {
 }
 
 test "a bowler who is kept for last may bowl earlier too, but holds an over back" {
-  expect run_ending_with(0, adults([1, 1, 2]), 0, 4, enough)
+  expect longest_run(adults([1, 1, 2]), 0, 4, enough, last: 0)
     == Run { safe: [2], order: [2, 1, 2, 0] }
-  expect run_ending_with(0, adults([2, 2, 2]), 0, 5, enough)
+  expect longest_run(adults([2, 2, 2]), 0, 5, enough, last: 0)
     == Run { safe: [0, 1, 2], order: [0, 1, 2, 1, 0] }
 }
 
 test "a run that ends with a bowler is whole, or there's none" {
-  expect run_ending_with(0, adults([1, 1, 3]), 0, 5, enough) == no_run
-  expect run_ending_with(0, adults([0, 9, 9]), 0, 5, enough) == no_run
-  expect run_ending_with(1, adults([1, 9]), 0, 4, enough) == no_run
-  expect run_ending_with(1, adults([1, 1]), 0, 1, enough) == Run { safe: [1], order: [1] }
+  expect longest_run(adults([1, 1, 3]), 0, 5, enough, last: 0) == no_run
+  expect longest_run(adults([0, 9, 9]), 0, 5, enough, last: 0) == no_run
+  expect longest_run(adults([1, 9]), 0, 4, enough, last: 1) == no_run
+  expect longest_run(adults([1, 1]), 0, 1, enough, last: 1) == Run { safe: [1], order: [1] }
 }
 
 test "a place is held back for the last over" {
   bowlers = List.filled(2, candidate(Allowance { left: 1, needs_place: true })) + adults([1])
-  expect run_ending_with(1, bowlers, 1, 2, enough) == Run { safe: [2], order: [2, 1] }
-  expect run_ending_with(1, bowlers, 0, 2, enough) == no_run
+  expect longest_run(bowlers, 1, 2, enough, last: 1) == Run { safe: [2], order: [2, 1] }
+  expect longest_run(bowlers, 0, 2, enough, last: 1) == no_run
 }
 
 test "a young bowler may have to keep a spell going to have the last over" {
   rule = AgeRule { max_age: 13, spell: 5, day: 9 }
   bowlers = adults([9, 9]) + [candidate(Allowance { left: 9, rule, spell: 3, missed: 2 })]
-  expect run_ending_with(2, bowlers, 0, 4, enough) == Run { safe: [2], order: [2, 0, 1, 2] }
+  expect longest_run(bowlers, 0, 4, enough, last: 2) == Run { safe: [2], order: [2, 0, 1, 2] }
 }
 
 test "a search for a last over that runs out of steps gives no answer" {
-  whole = run_ending_with(0, adults([2, 2, 3]), 0, 7, enough)
-  expect run_ending_with(0, adults([2, 2, 3]), 0, 7, 10) fails OutOfSteps {}
+  whole = longest_run(adults([2, 2, 3]), 0, 7, enough, last: 0)
+  expect longest_run(adults([2, 2, 3]), 0, 7, 10, last: 0) fails OutOfSteps {}
   for max_steps in 0..300 {
-    expect (run_ending_with(0, adults([2, 2, 3]), 0, 7, max_steps) catch _ { whole }) == whole
+    expect (longest_run(adults([2, 2, 3]), 0, 7, max_steps, last: 0) catch _ { whole }) == whole
   }
 }
 
@@ -145,7 +145,7 @@ test "the run that ends with a bowler is the one that trying every order finds" 
     places = rng.below(3)
     overs = 1 + rng.below(11)
     candidates = bowlers.map(bowler => candidate(bowler))
-    expect run_ending_with(last, candidates, places, u16(overs), enough)
+    expect longest_run(candidates, places, u16(overs), enough, last: u32(last))
       == slow_run_ending_with(last, bowlers, places, overs)
   }
 }
