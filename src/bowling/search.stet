@@ -125,6 +125,8 @@ fn Search.add_states(edit self, candidates: [Candidate], overs: Int) -> List<Id>
   List.filled_by(starts.size, index => u32(found.allowances.size + index))
 }
 
+// The allowances that have been found so far. Each one's id is its index, which
+// is also that of its state. Two that can't differ within `overs` get the same id.
 type Found { overs: Int, allowances: List<Allowance> = [], ids: Map<Allowance, Id> = Map() }
 
 fn Found.state(edit self, bowled: Allowance?, missed: Allowance, takes_place: Bool) -> State {
@@ -216,6 +218,8 @@ fn Search.can_cover(edit self, take given: Position) -> Bool {
 
   var answer = false
   for index, id in position.bowlers {
+    // Bowlers who are alike are now side by side, and trying one is as good as trying the next.
+    // That isn't so if the one was kept for last, since the next needn't hold an over back.
     is_repeat = index > 0 and position.bowlers[index - 1] == id and position.last != index - 1
     if not answer and not is_repeat { answer = @is_safe(position, index) }
   }
@@ -232,7 +236,8 @@ fn Search.can_finish(self, position: Position) -> Bool {
 }
 
 // Positions that differ only in who is who, or in what can't matter any more, become the same.
-// Those with the most to bowl come first, since a run is likeliest to be found by using them.
+// Those with the most to bowl come first, since a run is likeliest to be found by using them. A
+// kept bowler comes first among those who are like them.
 fn Search.simplified(self, take given: Position) -> Position {
   outlooks = @outlooks[given.overs]
   alike = @alike[given.overs]
@@ -258,27 +263,49 @@ fn Search.falls_short(self, position: Position) -> Bool {
   @most_overs(position, shared_overs) < shared_overs
 }
 
-// These overs all come before any that a bowler is kept for.
+// The most that the bowlers' own overs could add up to, in the next `overs`. Those all come before
+// any that a bowler is kept for.
 fn Search.most_overs(self, position: Position, overs: Int) -> Int {
   outlooks = @outlooks[overs]
-  plain = position.bowlers.sum(id => Int(outlooks[id].most_without_place))
-  extra = position.bowlers.sum(id => Int(outlooks[id].most)) - plain
-  last = position.last else return plain + min(extra, position.places)
+  everyone = Supply {
+    most: position.bowlers.sum(id => Int(outlooks[id].most)),
+    most_without_place: position.bowlers.sum(id => Int(outlooks[id].most_without_place)),
+  }
 
-  // The kept bowler has to hold an over back, and may need a place for it.
-  own = outlooks[position.bowlers[last]]
-  finish = @kept_outlooks[position.overs][position.bowlers[last]]
-  others_plain = plain - own.most_without_place
-  others_extra = extra - (own.most - own.most_without_place)
+  last = position.last else return everyone.most_with(position.places)
+  id = position.bowlers[last]
+  most_before_last(everyone, outlooks[id], @kept_outlooks[position.overs][id], position.places)
+}
+
+// The same when one of them is kept for last. That bowler is limited both by their `own` outlook
+// for these overs, and by their `kept` outlook for all that are left, less the one that they hold
+// back.
+fn most_before_last(everyone: Supply, own: Outlook, kept: Outlook, places: Int) -> Int {
+  others = everyone.without(own)
   var most = 0
-  if finish.most_without_place > 0 {
-    most = min(own.most_without_place, finish.most_without_place - 1)
-      + min(others_extra, position.places)
+
+  // They may be able to get to the end without a place, and leave all of those to the others.
+  if kept.most_without_place > 0 {
+    most = min(own.most_without_place, kept.most_without_place - 1) + others.most_with(places)
   }
 
-  if position.places > 0 {
-    most = max(most, min(own.most, finish.most - 1) + min(others_extra, position.places - 1))
+  // Or they may take one, which may be for the last over itself.
+  if places > 0 {
+    most = max(most, min(own.most, kept.most - 1) + others.most_with(places - 1))
   }
 
-  others_plain + most
+  most
+}
+
+// The outlooks of several bowlers, added up.
+data Supply { most: Int, most_without_place: Int }
+
+// A place adds one over at most, since nobody can use two.
+fn Supply.most_with(self, places: Int) -> Int { min(@most, @most_without_place + places) }
+
+fn Supply.without(self, bowler: Outlook) -> Supply {
+  Supply {
+    most: @most - bowler.most,
+    most_without_place: @most_without_place - bowler.most_without_place,
+  }
 }
