@@ -9,6 +9,7 @@ import ./attendance { Absence, Activity }
 import ./competition
 import ./innings { Innings }
 import ./player { Player }
+import ./quota { Quota }
 import ./search { Candidate, Run }
 import ./workload
 
@@ -331,7 +332,7 @@ pub fn Match.figures(self, name: Str) -> Figures fails Refusal {
   load = @players[@find(name)].workload
   Figures {
     innings: @innings.overs_by(name),
-    innings_limit: @limits.per_bowler.map(plain => i128(plain) + i128(Int(@has_extra_over(name)))),
+    innings_limit: @quota_of(name).map(quota => quota.limit(@extra_overs_left())),
     day: load.today.size,
     spell: load.spell.size,
     rule: load.rule,
@@ -344,8 +345,8 @@ pub fn Match.extra_overs_left(self) -> Int? {
   claim if result is some(left) { left == max(@limits.places - @places_held(), 0) }
 
   if @limits.places == 0 { return none }
-  plain = try @limits.per_bowler
-  max(@limits.places - @players.count(player => @innings.overs_by(player.name) > plain), 0)
+  held = @players.count(player => @quota_of(player.name) is some(quota) and quota.holds_place())
+  max(@limits.places - held, 0)
 }
 
 fn Match.find(self, name: Str) -> Size {
@@ -416,20 +417,22 @@ fn Match.own_exclusions(self, player: Player) -> List<Exclusion> {
   reasons
 }
 
-// The limit stops a bowler from starting another over, and not from finishing this one.
-fn Match.reached_limit(self, name: Str, over: OverId) -> Int? {
+// It's none if there's no limit for each bowler.
+fn Match.quota_of(self, name: Str) -> Quota? {
   plain = try @limits.per_bowler
-  is_finishing = over == @over() and @innings.bowled_in_this_over(name)
-  if is_finishing or @innings.overs_by(name) < plain { return none }
-
-  limit = if @has_extra_over(name) { plain + 1 } else { plain }
-  if @innings.overs_by(name) < limit { none } else { limit }
+  Quota { overs: @innings.overs_by(name), plain }
 }
 
-// Whether the player holds a place or one is free, which adds an over to their limit.
-fn Match.has_extra_over(self, name: Str) -> Bool {
-  plain = @limits.per_bowler else return false
-  @extra_overs_left() is some(left) and (left > 0 or @innings.overs_by(name) > plain)
+// The limit stops a bowler from starting another over, and not from finishing this one.
+fn Match.reached_limit(self, name: Str, over: OverId) -> Int? {
+  if over == @over() and @innings.bowled_in_this_over(name) { return none }
+
+  // This is asked for every ball, so the places are counted only when they matter.
+  quota = try @quota_of(name)
+  if not quota.needs_place_for(1) { return none }
+
+  places_left = @extra_overs_left()
+  if quota.overs_left(places_left) > 0 { none } else { Int(quota.limit(places_left)) }
 }
 
 fn Match.bowl(edit self, index: Size, delivery: Delivery) {

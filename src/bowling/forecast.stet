@@ -63,8 +63,7 @@ pub fn Match.earliest_return(self, name: Str) -> Return fails Refusal {
   if earliest.next_innings { return earliest }
 
   is_later = is_waiting or next_day or over != this_over
-  earliest.needs_place =
-    is_later and @limits.per_bowler is some(plain) and @innings.overs_by(name) >= plain
+  earliest.needs_place = is_later and @quota_of(name) is some(quota) and quota.needs_place_for(1)
   if earliest.next_day { return earliest }
 
   if over != this_over { earliest.over = number }

@@ -162,10 +162,10 @@ fn Match.rota(self, named: [Player], pace: Pace) -> Rota? {
   overs_left = limit - @innings.completed.size
   if overs_left <= 0 { return none }
 
-  places = @extra_overs_left() else 0
+  places_left = @extra_overs_left()
   var bowlers = named.map(player => Bowler {
     name: player.name,
-    candidate: @candidate(player, places > 0, pace),
+    candidate: @candidate(player, places_left, pace),
   })
 
   // A bowler who has to finish the present over does so even if they aren't named, and has no
@@ -175,7 +175,7 @@ fn Match.rota(self, named: [Player], pace: Pace) -> Rota? {
     bowlers.push(Bowler { name: holder, candidate })
   }
 
-  Rota { first_over: @over().number, overs_left, places, bowlers }
+  Rota { first_over: @over().number, overs_left, places: places_left else 0, bowlers }
 }
 
 fn Match.named_fielders(self, names: [Text]) -> List<Player> {
@@ -196,29 +196,29 @@ fn Match.minutes_left_in_over(self, pace: Pace) -> Int {
 
 // The present over may have changed hands, or been split by a break, so it's followed here by the
 // match's own rules. The search only has to deal in whole overs.
-fn Match.candidate(self, player: Player, is_place_free: Bool, pace: Pace) -> Candidate {
-  over = @over()
+fn Match.candidate(self, player: Player, places_left: Int?, pace: Pace) -> Candidate {
   had_part = @innings.bowled_in_this_over(player.name)
-  overs = @innings.overs_by(player.name)
-  if_missing = @allowance_after(player, overs, had_part, is_place_free, pace)
+  quota = @quota_of(player.name)
+  if_missing = @allowance_after(player, quota, had_part, places_left, pace)
   if not @exclusions_of(player).is_empty() { return Candidate { if_bowling: none, if_missing } }
 
   var bowler = copy player
-  bowler.workload.bowl(over)
+  bowler.workload.bowl(@over())
+  later_quota = if had_part { quota } else { quota.map(before => before.after_another_over()) }
   Candidate {
-    if_bowling: @allowance_after(bowler, overs + Int(not had_part), true, is_place_free, pace),
+    if_bowling: @allowance_after(bowler, later_quota, true, places_left, pace),
     if_missing,
-    takes_place: not had_part and @limits.per_bowler == overs,
+    takes_place: not had_part and quota is some(before) and before.needs_place_for(1),
   }
 }
 
-// What a player may bowl once the present over is complete, if they've had `overs` by then.
+// What a player may bowl once the present over is complete, if this is their quota by then.
 fn Match.allowance_after(
   self,
   player: Player,
-  overs: Int,
+  quota: Quota?,
   had_part: Bool,
-  is_place_free: Bool,
+  places_left: Int?,
   pace: Pace,
 ) -> Allowance {
   if player.is_injured or player.attendance.is_away() { return allowance.spent }
@@ -227,9 +227,9 @@ fn Match.allowance_after(
   load.complete_over(@over())
   var left = if load.rule is some(rule) { rule.day - load.today.size } else { Int.max_value() }
   var needs_place = false
-  if @limits.per_bowler is some(plain) and plain - overs < left {
-    needs_place = is_place_free and overs <= plain
-    left = max(plain - overs, 0) + Int(needs_place)
+  if quota is some(limited) {
+    left = Int(min(i128(left), limited.overs_left(places_left)))
+    needs_place = limited.needs_place_for(left)
   }
 
   owed = max(player.attendance.owed - @minutes_left_in_over(pace), 0)
