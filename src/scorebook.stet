@@ -24,46 +24,42 @@ data Mistake { message: Text }
 fn mistake(message: Str) -> Mistake { Mistake { message } }
 
 pub fn Scorebook.parse(text: Str) -> Scorebook {
-  var teams = List<Team>(), entries = List<Entry>(), day = 1
+  var draft = Draft {}
   for index, line in text.trim_prefix("\u{feff}").lines() {
-    {
-      if hides_a_line(line) {
-        fail mistake("there's a line break inside the line, and only a line feed can end one")
-      }
-
-      words = line.words().list()
-      if words.is_empty() or words[0].starts_with("#") { continue }
-
-      if words.any(word => word.chars.any(c => c.is_unsafe_to_print())) {
-        fail mistake("there's a control character in the line")
-      }
-
-      if words[0] == "team" or words[0] == "player" {
-        if not entries.is_empty() {
-          fail mistake("teams and players come before the first event")
-        }
-
-        add_to_teams(edit teams, words)
-      } else {
-        time =
-          parse_time(words[0]) else fail mistake("expected team, player or a time such as 14:05")
-
-        // A replay that stops at a cutoff would take a mistyped late time for the end.
-        if entries.last() is some(last) and last.day == day and time < last.time {
-          fail mistake(bowling.Refusal.time_goes_back(last.time, time).text())
-        }
-
-        action = parse_action(words[1..])
-        entries.push(Entry { line: index + 1, day, time, action })
-        if action is :event(:stumps) { day += 1 }
-      }
-    } catch e {
-      fail Problem { line: index + 1, message: e.message }
-    }
+    draft.add_line(index + 1, line) catch e { fail Problem { line: index + 1, message: e.message } }
   }
 
+  Draft { teams, entries } = take draft
   [fielding, batting] = teams else fail Problem { line: none, message: "a match needs two teams" }
   Scorebook { fielding, batting, entries }
+}
+
+// What has been read so far.
+data Draft { teams: List<Team> = [], entries: List<Entry> = [] }
+
+fn Draft.add_line(edit self, number: Int, line: Str) {
+  words = words_of(line)
+  match words {
+    [] => {}
+    ["team" | "player", ..] => @add_to_teams(words)
+    else => @add_entry(number, words)
+  }
+}
+
+// A comment has no words.
+fn words_of(line: Str) -> List<Str> {
+  if hides_a_line(line) {
+    fail mistake("there's a line break inside the line, and only a line feed can end one")
+  }
+
+  words = line.words().list()
+  if words.first() is some(word) and word.starts_with("#") { return [] }
+
+  if words.any(word => word.chars.any(c => c.is_unsafe_to_print())) {
+    fail mistake("there's a control character in the line")
+  }
+
+  words
 }
 
 // An editor may show a new line at any of these breaks. They're all white space, so one that's left
@@ -73,16 +69,38 @@ fn hides_a_line(line: Str) -> Bool {
     .any(c => c is '\r' | '\u{b}' | '\u{c}' | '\u{85}' | '\u{2028}' | '\u{2029}')
 }
 
-fn add_to_teams(edit teams: List<Team>, words: [Str]) {
+fn Draft.add_to_teams(edit self, words: [Str]) {
+  if not @entries.is_empty() {
+    fail mistake("teams and players come before the first event")
+  }
+
   if words[0] == "team" {
-    if teams.size == 2 { fail mistake("a match has only two teams") }
-    teams.push(Team { name: parse_name(words[1..]), members: [] })
+    if @teams.size == 2 { fail mistake("a match has only two teams") }
+    @teams.push(Team { name: parse_name(words[1..]), members: [] })
     return
   }
 
-  edit team = teams.last() else fail mistake("a player comes after their team's line")
+  edit team = @teams.last() else fail mistake("a player comes after their team's line")
   age = parse_age(words.get(1))
   team.members.push(Member { name: parse_name(words[2..]), age })
+}
+
+fn Draft.add_entry(edit self, line: Int, words: [Str]) {
+  time = parse_time(words[0]) else fail mistake("expected team, player or a time such as 14:05")
+  day = @current_day()
+
+  // A replay that stops at a cutoff would take a mistyped late time for the end.
+  if @entries.last() is some(last) and last.day == day and time < last.time {
+    fail mistake(bowling.Refusal.time_goes_back(last.time, time).text())
+  }
+
+  @entries.push(Entry { line, day, time, action: parse_action(words[1..]) })
+}
+
+// Stumps is the last entry of its day.
+fn Draft.current_day(self) -> Int {
+  last = @entries.last() else return 1
+  if last.action is :event(:stumps) { last.day + 1 } else { last.day }
 }
 
 // An age is never left out, since a young bowler would then be treated as an adult.
