@@ -6,7 +6,7 @@ import json
 import system
 import ./bowling/bowling { Competition, Match, Pace, PlanRefusal }
 import ./report
-import ./scorebook { Cutoff, Scorebook }
+import ./scorebook { Cutoff, EarlyCutoff, Problem, Scorebook }
 
 // Says who may bowl the next ball of a cricket match. RULES is the competition's JSON file, and
 // SCOREBOOK is the match so far, or - for standard input.
@@ -75,6 +75,20 @@ fn read_cutoff(options: Options) -> Cutoff? {
   Cutoff { day: options.day, time }
 }
 
+fn replay(text: Str, competition: Competition, cutoff: Cutoff?) -> Match {
+  Scorebook.parse(text).replay(competition, until: cutoff) catch e {
+    match e {
+      Problem(problem) => fail Failure { kind: :bad_scorebook, message: problem.text() }
+      EarlyCutoff(early) => {
+        time = bowling.clock_text(early.first_entry)
+        message =
+          "--at is before the first entry of day {early.day}, at {time} on the 24-hour clock"
+        fail Failure { kind: :bad_setup, message }
+      }
+    }
+  }
+}
+
 // If a search is too long, this adds the lines that don't depend on it, and returns the refusal.
 fn add_plan(edit answer: Text, game: Match, options: Options) -> PlanRefusal? {
   bowlers = if options.bowlers.is_empty() { game.fielders() } else { options.bowlers }
@@ -91,14 +105,7 @@ fn run(options: Options) {
   cutoff = read_cutoff(options)
   competition = read_competition(options.rules)
   text = read_scorebook(options.scorebook)
-  book = Scorebook.parse(text) catch e { fail Failure { kind: :bad_scorebook, message: e.text() } }
-  game = book.replay(competition, until: cutoff) catch e {
-    fail Failure { kind: :bad_scorebook, message: e.text() }
-  }
-
-  if cutoff is some(asked) {
-    book.check_cutoff(asked) catch e { fail Failure { kind: :bad_setup, message: e.text() } }
-  }
+  game = replay(text, competition, cutoff)
 
   var answer = report.who_may_bowl(game)
   refusal = if options.plan { add_plan(edit answer, game, options) } else { none }

@@ -9,7 +9,7 @@ data Entry { line: Int, day: Int, time: Time, action: Action }
 
 pub type Scorebook { fielding: Team, batting: Team, entries: List<Entry> }
 
-// The line is none if no one line is at fault.
+// A fault in the scorebook. The line is none if no one line is at fault.
 pub data Problem { line: Int?, message: Text }
 
 pub Problem is Shown {
@@ -178,23 +178,29 @@ fn parse_limit(word: Str) -> OverLimit? {
 // A time in the match. The day is that of the last entry, unless it's given.
 pub data Cutoff { day: Int?, time: Time }
 
-fn Scorebook.day_of(self, cutoff: Cutoff) -> Int { cutoff.day else @entries.last()?.day else 1 }
-
 // A cutoff before its day's first entry is likely to be a slip, such as 1:30 for 13:30, and a
-// replay up to it would leave out all of that day's overs.
-pub fn Scorebook.check_cutoff(self, cutoff: Cutoff) {
+// replay up to it would leave out all of that day's overs. It's no fault of the scorebook's.
+pub data EarlyCutoff { day: Int, first_entry: Time }
+
+// Replays every entry, or those up to and including the cutoff.
+pub fn Scorebook.replay(self, competition: Competition, until: Cutoff? = none) -> Match
+    fails Problem | EarlyCutoff {
+  cutoff = until else return @replay_entries(competition, @entries)
+  game = @match_at(competition, cutoff)
+
+  // This comes after the replay, so that a fault in the scorebook is reported first.
   day = @day_of(cutoff)
   if @entries.first_where(entry => entry.day == day) is some(first) and cutoff.time < first.time {
-    time = bowling.clock_text(first.time)
-    message = "--at is before the first entry of day {day}, at {time} on the 24-hour clock"
-    fail Problem { line: none, message }
+    fail EarlyCutoff { day, first_entry: first.time }
   }
+
+  game
 }
 
-// Replays every entry, or those up to and including the cutoff. If the cutoff is later than the
-// last entry, whatever was happening then is taken to have gone on.
-pub fn Scorebook.replay(self, competition: Competition, until: Cutoff? = none) -> Match {
-  cutoff = until else return @replay_entries(competition, @entries)
+fn Scorebook.day_of(self, cutoff: Cutoff) -> Int { cutoff.day else @entries.last()?.day else 1 }
+
+// If the cutoff is later than the last entry, whatever was happening then is taken to have gone on.
+fn Scorebook.match_at(self, competition: Competition, cutoff: Cutoff) -> Match {
   day = @day_of(cutoff)
   count =
     @entries.find_where(entry => (entry.day, entry.time) > (day, cutoff.time)) else @entries.size

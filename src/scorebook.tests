@@ -11,7 +11,7 @@ const teams = """
 fn replay(events: Str) -> Match { Scorebook.parse(teams + events).replay(Competition {}) }
 
 fn problem_in(text: Str) -> Text {
-  _ = Scorebook.parse(text).replay(Competition {}) catch e { return e.text() }
+  _ = Scorebook.parse(text).replay(Competition {}) catch Problem(e) { return e.text() }
   "none"
 }
 
@@ -67,7 +67,7 @@ test "a cutoff stops the replay early, or runs the clock on" {
   ]
 
   for (until, expected) in cases {
-    game = book.replay(Competition {}, until)
+    game = book.match_at(Competition {}, until)
     expect (game.day, Int(game.now), game.over().number) == expected
   }
 
@@ -80,6 +80,14 @@ test "a cutoff stops the replay early, or runs the clock on" {
 test "a cutoff in a scorebook with no events is on the first day" {
   game = Scorebook.parse(teams).replay(Competition {}, Cutoff { day: none, time: 600 })
   expect (game.day, game.now) == (1, 600)
+}
+
+test "a cutoff before its day's first entry is refused, unless the replay finds a fault" {
+  until = Cutoff { day: none, time: 539 }
+  expect Scorebook.parse(teams + "9:00 stumps\n9:00 play")
+    .replay(Competition {}, until) fails EarlyCutoff { day: 2, first_entry: 540 }
+  expect Scorebook.parse(teams + "9:00 fit Bea\n9:00 stumps\n9:00 play")
+    .replay(Competition {}, until) fails Problem { line: 7, message: "Bea isn't injured" }
 }
 
 table Person | written: Str {
@@ -148,7 +156,7 @@ test "a replay up to any minute gives the match as it stood then" (lines: Lines)
 
   book = Scorebook.parse(text)
   for then in moments + [game] {
-    expect book.replay(competition, Cutoff { day: then.day, time: then.now }) == then
+    expect book.match_at(competition, Cutoff { day: then.day, time: then.now }) == then
   }
 }
 
