@@ -4,7 +4,7 @@ import cli
 import io
 import json
 import system
-import ./bowling/bowling { Competition, Match, Pace, PlanRefusal }
+import ./bowling/bowling { Competition, Match, Pace }
 import ./report
 import ./scorebook { Cutoff, EarlyCutoff, Problem, Scorebook }
 
@@ -38,7 +38,8 @@ Options is cli.Cli {
 
 table FailureKind | exit_code: u8 {
   bad_scorebook   | 1
-  bad_setup       | 2
+  bad_setup       | 2  // An option, a file or a rule.
+  plan_too_long   | 2  // In overs, or in the steps of its search.
   output_lost     | 3
 }
 
@@ -89,31 +90,33 @@ fn replay(text: Str, competition: Competition, cutoff: Cutoff?) -> Match {
   }
 }
 
-// If a search is too long, this adds the lines that don't depend on it, and returns the refusal.
-fn add_plan(edit answer: Text, game: Match, options: Options) -> PlanRefusal? {
+fn print(answer: Str) {
+  io.write_stdout(answer) catch e {
+    fail Failure { kind: :output_lost, message: "the output is incomplete: {e}" }
+  }
+}
+
+// A bad name fails before anything is printed. A plan that's too long fails only after the lines
+// that don't depend on it.
+fn print_with_plan(game: Match, options: Options) {
   bowlers = if options.bowlers.is_empty() { game.fielders() } else { options.bowlers }
   pace = options.pace else bowling.default_pace
   attempt = game.attempt_plan(bowlers, pace, last: options.last) catch e {
     fail Failure { kind: :bad_setup, message: e.text() }
   }
 
-  answer.add("\n{report.overs_and_plan(game, bowlers, options.last, attempt.plan)}")
-  attempt.refusal
+  plan = report.overs_and_plan(game, bowlers, options.last, attempt.plan)
+  print("{report.who_may_bowl(game)}\n{plan}")
+  if attempt.refusal is some(reason) {
+    fail Failure { kind: :plan_too_long, message: reason.text() }
+  }
 }
 
 fn run(options: Options) {
   cutoff = read_cutoff(options)
   competition = read_competition(options.rules)
-  text = read_scorebook(options.scorebook)
-  game = replay(text, competition, cutoff)
-
-  var answer = report.who_may_bowl(game)
-  refusal = if options.plan { add_plan(edit answer, game, options) } else { none }
-  io.write_stdout(answer) catch e {
-    fail Failure { kind: :output_lost, message: "the output is incomplete: {e}" }
-  }
-
-  if refusal is some(reason) { fail Failure { kind: :bad_setup, message: reason.text() } }
+  game = replay(read_scorebook(options.scorebook), competition, cutoff)
+  if options.plan { print_with_plan(game, options) } else { print(report.who_may_bowl(game)) }
 }
 
 fn main() -> u8 {
