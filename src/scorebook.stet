@@ -85,7 +85,7 @@ fn Draft.add_to_teams(edit self, words: [Str]) {
   team.members.push(Member { name: parse_name(words[2..]), age })
 }
 
-fn Draft.add_entry(edit self, line: Int, words: [Str]) {
+inline fn Draft.add_entry(edit self, line: Int, words: [Str]) {
   time = parse_time(words[0]) else fail mistake("expected team, player or a time such as 14:05")
   day = @current_day()
 

@@ -425,9 +425,10 @@ fn Match.quota_of(self, name: Str) -> Quota? {
 
 // The limit stops a bowler from starting another over, and not from finishing this one.
 fn Match.reached_limit(self, name: Str, over: OverId) -> Int? {
+  // This is asked for every ball, so the overs and the places are counted only when they matter.
+  if @limits.per_bowler is none { return none }
   if over == @over() and @innings.bowled_in_this_over(name) { return none }
 
-  // This is asked for every ball, so the places are counted only when they matter.
   quota = try @quota_of(name)
   if not quota.needs_place_for(1) { return none }
 

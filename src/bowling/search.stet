@@ -169,23 +169,24 @@ fn State.outlook(self, later: [Outlook], must_bowl_later: Bool) -> Outlook {
 // that are, and both or neither would take a place.
 fn alike_table(states: [State], overs: Int) -> List<List<Id>> {
   var rows: List<List<Id>> = [List.filled(states.size, u32(0))]
+  var firsts = Map<State, Id>()
   for count in 0..overs {
+    firsts.clear()
     later = rows[count]
-    var firsts = Map<State, Id>(), row = List<Id>()
-    for id, state in states {
-      pattern = State {
-        bowled: state.bowled.map(next => later[next]),
-        missed: later[state.missed],
-        takes_place: state.takes_place and state.bowled is not none,
-      }
-
-      row.push(firsts.get_or_insert(pattern, u32(id)))
-    }
-
+    row = List.filled_by(
+      states.size,
+      id => firsts.get_or_insert(states[id].pattern(later), u32(id)),
+    )
     rows.push(row)
   }
 
   rows
+}
+
+// This state, with those that it leads to replaced by the first that are like them.
+fn State.pattern(self, alike: [Id]) -> State {
+  next = @bowled else return State { bowled: none, missed: alike[@missed], takes_place: false }
+  State { bowled: alike[next], missed: alike[@missed], takes_place: @takes_place }
 }
 
 // Returns none if this bowler may not have the next over.
