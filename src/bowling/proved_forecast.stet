@@ -45,6 +45,14 @@ fn never_bowls_before_return(take start: Match, name: Text, steps: [Step], kind:
   prove if open <= number < rested { game.is_resting(player) }
   prove if earliest.over is some(first) { first == rested }
   prove if earliest.next_day and number >= rested { game.is_done_for_day(player) }
+
+  // A player at their limit stays there, since no place comes free. This also speeds up the proof.
+  spec limit = start.reached_limit(name, OverId { ..this_over, number: rested })
+  prove if limit is some(overs) {
+    start.is_own_limit(name, overs) and overs_bowled(start.innings, name) >= overs
+  }
+
+  prove if limit is not none and number >= rested { not game.is_free_to_bowl(player) }
   prove if earliest.next_innings and number >= rested { not game.is_free_to_bowl(player) }
   prove if earliest.except is some(range) and range.first <= number <= range.last {
     game.is_resting(player)
