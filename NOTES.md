@@ -46,8 +46,6 @@ None.
 - Going off and being injured are separate. An injured player who stays on the field owes nothing.
 - An absence costs the playing minutes for which the player's team was fielding. Each gets its own
   grace, so two of 8 minutes in a row are free under a grace of 8.
-- A player works time off only while they're marked as on, in play or in a break that counts. So
-  nothing is worked off during an absence, even an excused one.
 - Time owed and absences carry over to later innings and days.
 - An interval begins by itself when an innings ends during play. If one ends in a stoppage, that
   goes on until `play` or `interval`.

@@ -30,12 +30,11 @@ test "--last holds an over back from the first bowler" with scenarios {
   })
 }
 
+// These are README.md's example.
+const example_rules: [u8] = embed "../../demo/twenty_overs.json"
+const example_book: [u8] = embed "../../demo/four_left.txt"
+
 test "--last names those who are safe for that finish" with scenarios {
-  book = teams("Ann, Bea, Cat, Dee, Eve")
-    + "10:00 play\n10:00 over Ann\n10:04 over Bea\n10:08 over Ann\n10:12 over Bea\n"
-    + "10:16 over Ann\n10:20 over Dee\n10:24 over Eve\n10:28 over Dee\n10:32 over Eve\n"
-    + "10:36 over Dee\n10:40 over Eve\n10:44 over Cat\n10:48 over Dee\n10:52 over Cat\n"
-    + "10:56 over Bea\n11:00 over Eve\n"
   stdout = """
     Day 1, 11:00, in play. Hawks have bowled 16.0 overs of innings 1.
 
@@ -61,7 +60,9 @@ test "--last names those who are safe for that finish" with scenarios {
     """
 
   with_tool(() => {
-    expect run_with(twenty_overs, book, "--plan --last Ann") == CommandResult { stdout }
+    scenarios.write_file("rules", example_rules)
+    scenarios.write_file("book", example_book)
+    expect scenarios.run_command("rules book --plan --last Ann") == CommandResult { stdout }
   })
 }
 

@@ -1,0 +1,1 @@
+{ "overs": { "innings": 20, "per_bowler": 4 } }
