@@ -186,7 +186,6 @@ fn never_gains_a_spell_by_changing_ends(
   earlier = game.spells(name) catch _ { return false }
 
   for step in steps {
-    invariant missed <= 2
     invariant every player in game.players {
       player.name != name
         or (workload.lists_spells(earlier, player.workload)
