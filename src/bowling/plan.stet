@@ -131,6 +131,7 @@ fn Rota.longest_plan(self, max_steps: Int) -> Plan fails PlanRefusal {
   Plan { overs_left: @overs_left, covered, safe_next: @names(run.safe), overs: @overs(run.order) }
 }
 
+// If even the `longest` plan stops short of the last over, there's no need to search.
 fn Rota.plan_ending_with(self, last: Str, longest: Plan, max_steps: Int) -> Plan fails PlanRefusal {
   if longest.covered < @overs_left { return Plan { ..longest, safe_with_last: [], overs: [] } }
 

@@ -125,8 +125,8 @@ fn Search.add_states(edit self, candidates: [Candidate], overs: Int) -> List<Id>
   List.filled_by(starts.size, index => u32(found.allowances.size + index))
 }
 
-// The allowances that have been found so far. Each one's id is its index, which
-// is also that of its state. Two that can't differ within `overs` get the same id.
+// The allowances that have been found so far. Each one's id is its index, which is also that of its
+// state. Two that can't differ within `overs` get the same id.
 type Found { overs: Int, allowances: List<Allowance> = [], ids: Map<Allowance, Id> = Map() }
 
 fn Found.state(edit self, bowled: Allowance?, missed: Allowance, takes_place: Bool) -> State {
@@ -151,7 +151,8 @@ fn outlook_table(states: [State], overs: Int, is_kept: Bool) -> List<List<Outloo
 }
 
 // The better of missing the next over and bowling it, given the outlooks for the overs after it.
-// Until the last over, a kept bowler may only bowl one that leaves them able to have the last.
+// A kept bowler `must_bowl_later` in every over but the last, so bowling it counts only if their
+// outlook after it isn't 0.
 fn State.outlook(self, later: [Outlook], must_bowl_later: Bool) -> Outlook {
   var best = later[@missed]
   next = @bowled else return best
